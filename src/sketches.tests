@@ -1,0 +1,28 @@
+// Small craters for tests, drawn as text.
+import ./crater { Crater, Terrain, Vent }
+import ./grid { Cell, cell_count }
+
+pub fn at(x: Int, y: Int) -> Cell { grid.cell_at(x, y) else panic("that's off the map") }
+
+// A digit is rock of that height, and ~ is the lake. The rest of the map is outside the crater.
+pub fn sketch(lines: [Str], take vents: List<Vent> = []) -> Crater {
+  var terrain: [Terrain; cell_count] = [:outside; cell_count]
+  for y, line in lines {
+    for x, mark in line.bytes {
+      terrain[at(x, y)] = if mark.to_digit(10) is some(height) { :rock(u16(height)) } else { :lake }
+    }
+  }
+
+  Crater.new(terrain, vents)
+}
+
+// A vent that pours at each of the first `pours` creeps, and not again while a test lasts.
+pub fn spurt(cell: Cell, warmth: u8, pours: u8 = 1) -> Vent {
+  Vent { cell, warmth, pours, rests: 250, head_start: 249 + pours }
+}
+
+pub fn after_turns(take start: Crater, turns: Int) -> Crater {
+  var current = start
+  for _ in 0..turns { current = current.after_turn() }
+  current
+}
