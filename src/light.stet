@@ -1,0 +1,45 @@
+// Day and night. The shadow of the rim sweeps across the crater from west to east, at dawn and
+// again at dusk, so at any time each cell is either lit or dark.
+import ./grid { Cell }
+
+pub const day_turns = 20
+pub const night_turns = 16
+pub const cycle_turns = day_turns + night_turns
+
+// How many turns after the west rim this cell sees dawn and dusk. The shadow's edge is curved, as
+// the rim is.
+fn delay(cell: Cell) -> Int {
+  from_middle = grid.row(cell) - grid.rows / 2
+  (grid.column(cell) + from_middle * from_middle / 14) / 3
+}
+
+fn turns_since_dawn(cell: Cell, time: Size) -> Int { (time - delay(cell)).floor_mod(cycle_turns) }
+
+pub fn is_lit(cell: Cell, time: Size) -> Bool { turns_since_dawn(cell, time) < day_turns }
+
+// How many turns remain until this cell's next dusk or dawn.
+pub fn turns_to_change(cell: Cell, time: Size) -> Int {
+  (if is_lit(cell, time) { day_turns } else { cycle_turns }) - turns_since_dawn(cell, time)
+}
+
+// Day 0 is the one that begins at time 0. A night has the number of the day before it.
+pub fn day_number(cell: Cell, time: Size) -> Int { (time - delay(cell)).floor_div(cycle_turns) }
+
+test "every cell has 20 turns of day and 16 of night" (cell: Cell, start: u16) {
+  lit = List.filled_by(36, turn => is_lit(cell, start + turn))
+  expect lit.count(is_day => is_day) == 20
+}
+
+test "the countdown ends just when the light changes" (cell: Cell, start: u16) {
+  turns = turns_to_change(cell, start)
+  for turn in 0..turns { expect is_lit(cell, start + turn) == is_lit(cell, start) }
+  expect is_lit(cell, start + turns) != is_lit(cell, start)
+}
+
+test "dawn and dusk both reach the west first" {
+  west = 9 * grid.columns
+  east = west + grid.columns - 1
+  expect is_lit(west, 36) and not is_lit(east, 36)
+  expect not is_lit(west, 56) and is_lit(east, 56)
+  expect day_number(west, 36) == 1 and day_number(east, 36) == 0
+}
