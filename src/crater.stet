@@ -83,6 +83,8 @@ pub fn Crater.ground(self, cell: Cell) -> Ground? {
   Ground { height: try @height(cell), crust: @crust[cell], slope: @slope(cell) }
 }
 
+pub fn Crater.is_dam(self, cell: Cell) -> Bool { @ground(cell) is some(ground) and ground.is_dam() }
+
 pub fn Crater.is_aflame(self, cell: Cell) -> Bool { @blobs.any(blob => blob.cell == cell) }
 
 pub fn Crater.flame(self, cell: Cell) -> Flame {

@@ -1,0 +1,126 @@
+// The rules of an expedition: walking, heat, injuries, instruments and the deadline.
+import ./crater { Crater }
+import ./grid { Cell, Direction }
+import ./light
+import ./memory { Memory }
+
+pub const days = 4
+pub const max_injuries = 3
+
+// She has watched from the rim for a day and a night, and sets out while dawn crosses the crater.
+pub const start_time = light.cycle_turns + 4
+pub const deadline = (days + 1) * light.cycle_turns
+
+pub table Instrument | mark: Str | title: Str {
+  seismometer        | "S"       | "seismometer"
+  thermocouple       | "T"       | "thermocouple"
+  gas_sampler        | "G"       | "gas sampler"
+  magnetometer       | "M"       | "magnetometer"
+  camera             | "C"       | "camera"
+}
+
+pub data Station { instrument: Instrument, cell: Cell }
+
+// All that sets one game apart from another. `crater` is as it was when she began to watch.
+pub data Expedition { crater: Crater, start: Cell, exit: Cell, stations: List<Station> }
+
+pub type Action = walk(Direction) | wait
+pub type Injury = burn | fall
+pub type Outcome = escaped | too_hurt | out_of_time
+
+// What she feels: on how many sides a step would burn her, and whether staying would.
+pub data Heat { sides: Int, is_underfoot: Bool }
+
+// What came of her last action.
+pub data Report { is_blocked: Bool = false, injury: Injury? = none, found: Instrument? = none }
+
+// `crater` is private, so the screen can learn of it only through `memory` and `heat`.
+pub type Game {
+  crater: Crater,
+  pub readonly memory: Memory,
+  pub readonly position: Cell,
+  pub readonly exit: Cell,
+  pub readonly stations: List<Station>,  // the ones that she has yet to visit
+  pub readonly injuries: Size = 0,
+  pub readonly report: Report = Report {},
+}
+
+pub fn Heat.is_felt(self) -> Bool { @sides > 0 or @is_underfoot }
+
+// Whether she's burned by spending the turn from `now` to `next` in this cell. A flame that arrives
+// during the turn counts, and so does one that leaves.
+fn burns(now: Crater, next: Crater, cell: Cell) -> Bool {
+  now.is_aflame(cell) or next.is_aflame(cell)
+}
+
+// What happens to her if she goes from one cell to another, or stays, in the turn from `now` to
+// `next`.
+pub fn injury(now: Crater, next: Crater, from: Cell, to: Cell) -> Injury? {
+  if burns(now, next, to) { return :burn }
+  if to != from and not light.is_lit(to, now.time) and now.is_dam(to) { return :fall }
+  none
+}
+
+// Where an action takes her, or none if the lake or the crater's wall is in the way.
+pub fn destination(crater: Crater, from: Cell, action: Action) -> Cell? {
+  match action {
+    :walk(direction) => crater.rock_beside(from, direction)
+    :wait => from
+  }
+}
+
+pub fn Game.new(expedition: Expedition) -> Game {
+  var crater = expedition.crater, memory = Memory.new(crater)
+  while crater.time < start_time {
+    crater = crater.after_turn()
+    memory.look(crater)
+  }
+
+  Game {
+    crater,
+    memory,
+    position: expedition.start,
+    exit: expedition.exit,
+    stations: expedition.stations,
+  }
+}
+
+pub fn Game.turns_left(self) -> Int { deadline - @crater.time }
+
+// This is none while the game goes on.
+pub fn Game.outcome(self) -> Outcome? {
+  if @injuries >= max_injuries { return :too_hurt }
+  if @stations.is_empty() and @position == @exit { return :escaped }
+  if @turns_left() <= 0 { return :out_of_time }
+  none
+}
+
+pub fn Game.heat(self) -> Heat {
+  next = @crater.after_turn()
+  var sides = 0
+  for direction in Direction.all {
+    if @crater.rock_beside(@position, direction) is some(cell) and burns(@crater, next, cell) {
+      sides += 1
+    }
+  }
+
+  Heat { sides, is_underfoot: burns(@crater, next, @position) }
+}
+
+// Plays one turn. No time passes if the way is blocked, or the game is over.
+pub fn Game.act(edit self, action: Action) {
+  if @outcome() is not none { return }
+  to = destination(@crater, @position, action) else {
+    @report = Report { is_blocked: true }
+    return
+  }
+
+  next = @crater.after_turn()
+  found = @stations.first_where(station => station.cell == to)?.instrument
+  @report = Report { injury: injury(@crater, next, @position, to), found }
+  if @report.injury is not none { @injuries += 1 }
+  @stations.retain(station => station.cell != to)
+  @position = to
+  @crater = next
+  @memory.look(@crater)
+}
