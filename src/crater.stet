@@ -96,7 +96,7 @@ pub fn Crater.flame(self, cell: Cell) -> Flame {
 // The crater one turn later. All the blobs move at once, by the slopes from before the creep.
 pub fn Crater.after_turn(self) -> Crater {
   time = @time + 1
-  if time % turns_per_creep != 0 { return Crater { ..self, time } }
+  if time % turns_per_creep != 0 { return Crater { ..copy self, time } }
 
   var crust = @crust, blobs = List<Blob>()
   for blob in @blobs {
@@ -107,7 +107,7 @@ pub fn Crater.after_turn(self) -> Crater {
     }
   }
 
-  Crater { ..self, crust, blobs: blobs + @poured(time / turns_per_creep), time }
+  Crater { ..copy self, crust, blobs: blobs + @poured(time / turns_per_creep), time }
 }
 
 // The blobs that the vents add at this creep.

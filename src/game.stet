@@ -85,6 +85,11 @@ pub fn Game.new(expedition: Expedition) -> Game {
   }
 }
 
+// The lake and the vents never move, so they're on her map from the start.
+pub fn Game.is_lake(self, cell: Cell) -> Bool { @crater.terrain[cell] is :lake }
+
+pub fn Game.has_vent(self, cell: Cell) -> Bool { @crater.vents.any(vent => vent.cell == cell) }
+
 pub fn Game.turns_left(self) -> Int { deadline - @crater.time }
 
 // This is none while the game goes on.

@@ -1,0 +1,127 @@
+// Draws the map. Each cell of rock is a symbol, and then the age of the part that's remembered.
+import extra/tui { Color, Frame, Style }
+import ./crater { Flame, Ground }
+import ./game { Game }
+import ./grid { Cell, Direction }
+
+const cell_width = 3
+pub const width = grid.columns * cell_width
+
+// Ages are in small digits, so that they don't drown the symbols.
+const small_digits = ["₀", "₁", "₂", "₃", "₄", "₅", "₆", "₇", "₈", "₉"]
+
+// Every symbol that can show the slope does, since sulfur crosses dams and old flames too.
+table slope_marks(slope: Direction?) -> Marks {
+  some(:north) => Marks { ground: "↑", dam: "⇑", old_flame: "△" }
+  some(:east)  => Marks { ground: "→", dam: "⇒", old_flame: "▷" }
+  some(:south) => Marks { ground: "↓", dam: "⇓", old_flame: "▽" }
+  some(:west)  => Marks { ground: "←", dam: "⇐", old_flame: "◁" }
+  none         => Marks { ground: "·", dam: "#", old_flame: "◇" }
+}
+
+data Marks { ground: Str, dam: Str, old_flame: Str }
+
+// A color that can be mixed. Each part is from 0 to 255.
+data Paint { red: Int, green: Int, blue: Int }
+
+fn Paint.new(red: Int, green: Int, blue: Int) -> Paint { Paint { red, green, blue } }
+
+fn Paint.mix(self, other: Paint, percent: Int) -> Paint {
+  Paint(
+    @red + (other.red - @red) * percent / 100,
+    @green + (other.green - @green) * percent / 100,
+    @blue + (other.blue - @blue) * percent / 100,
+  )
+}
+
+fn Paint.color(self) -> Color { :rgb(u8(@red), u8(@green), u8(@blue)) }
+
+// The colors of a cell's background and of its symbol.
+data Look { back: Paint, ink: Paint }
+
+fn ground_look(ground: Ground, is_lit: Bool) -> Look {
+  // Higher ground is paler.
+  altitude = ((ground.height - 305) * 100 / 60).clamp(0, 100)
+  (rock, sulfur, ink) = if is_lit {
+    (
+      Paint(112, 110, 108).mix(Paint(205, 202, 196), altitude),
+      Paint(240, 210, 50),
+      Paint(25, 25, 25),
+    )
+  } else {
+    (Paint(8, 8, 12).mix(Paint(36, 36, 42), altitude), Paint(104, 88, 18), Paint(150, 150, 155))
+  }
+
+  yellowness = if ground.is_dam() { 100 } else if ground.crust > 0 { 28 } else { 0 }
+  Look { back: rock.mix(sulfur, yellowness), ink }
+}
+
+table flame_look(flame: Flame, is_lit: Bool) -> Look? {
+  :absent    | _     => none
+  :burning   | false => Look { back: Paint(20, 70, 245), ink: Paint(190, 240, 255) }
+  :guttering | false => Look { back: Paint(70, 35, 165), ink: Paint(185, 165, 255) }
+  :burning   | true  => Look { back: Paint(135, 170, 225), ink: Paint(0, 30, 190) }
+  :guttering | true  => Look { back: Paint(175, 155, 215), ink: Paint(75, 20, 160) }
+}
+
+// What's on the map whatever the light, and its style.
+fn landmark(game: Game, cell: Cell) -> (Str, Style)? {
+  if cell == game.position {
+    return ("@", badge(Paint(215, 30, 30), Paint(255, 255, 255)))
+  }
+
+  if game.stations.first_where(station => station.cell == cell) is some(station) {
+    return (station.instrument.mark, badge(Paint(255, 150, 30), Paint(0, 0, 0)))
+  }
+
+  if cell == game.exit { return ("X", badge(Paint(70, 220, 90), Paint(0, 0, 0))) }
+  none
+}
+
+fn badge(back: Paint, ink: Paint) -> Style {
+  Style { background: back.color(), color: ink.color(), bold: true }
+}
+
+fn symbol(game: Game, cell: Cell, ground: Ground, flame: Flame) -> Str {
+  marks = slope_marks(ground.slope)
+  if flame != :absent {
+    if game.memory.is_lit(cell) { return marks.old_flame }
+    return if flame == :burning { "▲" } else { "▴" }
+  }
+
+  if ground.is_dam() { marks.dam } else if game.has_vent(cell) { "Ω" } else { marks.ground }
+}
+
+fn age_text(age: Int) -> Text {
+  "{age}".char_list().map(digit => small_digits[Int(digit) - Int('0')]).join("")
+}
+
+fn draw_rock(edit frame: Frame, x: Int, y: Int, game: Game, cell: Cell, ground: Ground) {
+  flame = game.memory.sightings[cell].flame
+  is_lit = game.memory.is_lit(cell)
+  look = flame_look(flame, is_lit) else ground_look(ground, is_lit)
+  plain = Style { background: look.back.color(), color: look.ink.color() }
+  (mark, style) = landmark(game, cell) else (symbol(game, cell, ground, flame), plain)
+  frame.put(x, y, mark, style)
+
+  faint = Style { ..plain, color: look.back.mix(look.ink, 45).color() }
+  frame.put(x + 1, y, age_text(game.memory.age(cell)).pad_end(cell_width - 1), faint)
+}
+
+fn draw_lake(edit frame: Frame, x: Int, y: Int, is_lit: Bool) {
+  water = if is_lit { Paint(60, 190, 175) } else { Paint(8, 48, 48) }
+  ripple = water.mix(Paint(210, 255, 245), 30)
+  frame.put(x, y, "~ ~", Style { background: water.color(), color: ripple.color() })
+}
+
+// `left` and `top` are where the map's corner goes.
+pub fn draw(edit frame: Frame, left: Int, top: Int, game: Game) {
+  for cell in 0..grid.cell_count {
+    (x, y) = (left + grid.column(cell) * cell_width, top + grid.row(cell))
+    if game.memory.sightings[cell].ground is some(ground) {
+      draw_rock(edit frame, x, y, game, cell, ground)
+    } else if game.is_lake(cell) {
+      draw_lake(edit frame, x, y, game.memory.is_lit(cell))
+    }
+  }
+}
