@@ -1,5 +1,5 @@
 // Draws the map. Each cell of rock is a symbol, and then the age of the part that's remembered.
-import extra/tui { Color, Frame, Style }
+import extra/tui { Color, Frame, Run, Style }
 import ./crater { Flame, Ground }
 import ./game { Game }
 import ./grid { Cell, Direction }
@@ -38,6 +38,12 @@ fn Paint.color(self) -> Color { :rgb(u8(@red), u8(@green), u8(@blue)) }
 
 // The colors of a cell's background and of its symbol.
 data Look { back: Paint, ink: Paint }
+
+fn Look.style(self) -> Style { Style { background: @back.color(), color: @ink.color() } }
+
+fn look(ground: Ground, flame: Flame, is_lit: Bool) -> Look {
+  flame_look(flame, is_lit) else ground_look(ground, is_lit)
+}
 
 fn ground_look(ground: Ground, is_lit: Bool) -> Look {
   // Higher ground is paler.
@@ -98,13 +104,12 @@ fn age_text(age: Int) -> Text {
 
 fn draw_rock(edit frame: Frame, x: Int, y: Int, game: Game, cell: Cell, ground: Ground) {
   flame = game.memory.sightings[cell].flame
-  is_lit = game.memory.is_lit(cell)
-  look = flame_look(flame, is_lit) else ground_look(ground, is_lit)
-  plain = Style { background: look.back.color(), color: look.ink.color() }
+  colors = look(ground, flame, game.memory.is_lit(cell))
+  plain = colors.style()
   (mark, style) = landmark(game, cell) else (symbol(game, cell, ground, flame), plain)
   frame.put(x, y, mark, style)
 
-  faint = Style { ..plain, color: look.back.mix(look.ink, 45).color() }
+  faint = Style { ..plain, color: colors.back.mix(colors.ink, 45).color() }
   frame.put(x + 1, y, age_text(game.memory.age(cell)).pad_end(cell_width - 1), faint)
 }
 
@@ -124,4 +129,23 @@ pub fn draw(edit frame: Frame, left: Int, top: Int, game: Game) {
       draw_lake(edit frame, x, y, game.memory.is_lit(cell))
     }
   }
+}
+
+// One line that names the symbols, in their own colors.
+pub fn legend() -> List<Run> {
+  bare = Ground { height: 340, crust: 0, slope: :east }
+  dam = Ground { ..bare, crust: crater.dam_layers }
+  entries = [
+    ("▲", look(bare, :burning, false), "flame"),
+    ("▴", look(bare, :guttering, false), "guttering"),
+    ("▷", look(bare, :burning, true), "old flame"),
+    ("→", look(bare, :absent, true), "downhill"),
+    ("⇒", look(dam, :absent, true), "dam"),
+    ("Ω", look(bare, :absent, true), "vent"),
+    ("₁₂", look(bare, :absent, true), "age"),
+  ]
+  entries.flat_map(((mark, colors, name)) => {
+    runs: List<Run> = [Run { text: mark, style: colors.style() }, Run { text: " {name}   " }]
+    runs
+  })
 }

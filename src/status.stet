@@ -1,0 +1,111 @@
+// The lines of text above and below the map.
+import extra/tui { Run, Style }
+import ./game { Game, Heat, Instrument, Outcome }
+import ./light
+
+const faint = Style { color: :rgb(150, 150, 150) }
+const sunny = Style { color: :rgb(240, 210, 50), bold: true }
+const starry = Style { color: :rgb(120, 160, 255), bold: true }
+const orange = Style { color: :rgb(255, 150, 30), bold: true }
+const red = Style { color: :rgb(255, 80, 70), bold: true }
+const green = Style { color: :rgb(70, 220, 90), bold: true }
+const alarm = Style { ..orange, reverse: true }
+
+// The time of day where she stands, and the time that's left.
+pub fn clock(state: Game) -> List<Run> {
+  (here, time) = (state.position, state.memory.time)
+  is_lit = state.memory.is_lit(here)
+  (part, change) = if is_lit { ("Day", "dusk") } else { ("Night", "dawn") }
+  left = Run {
+    text: "{state.turns_left().with_noun("turn", "turns")} left",
+    style: if state.turns_left() <= light.day_turns { red } else { Style {} },
+  }
+
+  if state.turns_left() == 0 { return [left] }
+
+  [
+    Run {
+      text: "{part} {light.day_number(here, time)} of {game.days}",
+      style: if is_lit { sunny } else { starry },
+    },
+    Run { text: "   {change} here in {light.turns_to_change(here, time)}   " },
+    left,
+  ]
+}
+
+// The instruments that she has yet to fetch, and her health.
+pub fn kit(state: Game) -> List<Run> {
+  instruments = Instrument.all.map(instrument => {
+    is_out = state.stations.any(station => station.instrument == instrument)
+    if is_out {
+      Run { text: "{instrument.mark} ", style: orange }
+    } else {
+      Run { text: "✓ ", style: green }
+    }
+  })
+
+  hearts = "♥".repeat(game.max_injuries - state.injuries) + "♡".repeat(state.injuries)
+  instruments + [Run { text: "  {hearts}", style: red }]
+}
+
+pub fn heat_line(heat: Heat) -> List<Run> {
+  if not heat.is_felt() {
+    return [Run { text: "Cool air. No step can burn you.", style: faint }]
+  }
+
+  sides = heat.sides.with_noun("side", "sides")
+  text = if not heat.is_underfoot {
+    " HEAT on {sides}. A step that way will burn you. "
+  } else if heat.sides == 0 {
+    " HEAT UNDERFOOT. Step away, in any direction! "
+  } else {
+    " HEAT UNDERFOOT, and on {sides}. Staying will burn you. "
+  }
+
+  [Run { text, style: if heat.is_underfoot { Style { ..red, reverse: true } } else { alarm } }]
+}
+
+// What just happened, or else what she can and can't trust here.
+pub fn news(state: Game) -> List<Run> {
+  report = state.report
+  var runs = List<Run>()
+  if report.is_blocked { runs.push(Run { text: "You can't go that way. " }) }
+  if report.injury == :burn { runs.push(Run { text: "Blue fire burns you! ", style: red }) }
+  if report.injury == :fall {
+    runs.push(Run { text: "You fall on a dam in the dark! ", style: red })
+  }
+
+  if report.found is some(instrument) {
+    runs.push(Run { text: "You pack the {instrument.title}. ", style: green })
+  }
+
+  if state.outcome() is none {
+    if state.stations.is_empty() {
+      runs.push(Run { text: "Now get out at X.", style: green })
+    } else if state.position == state.exit {
+      runs.push(Run { text: "Fetch every instrument first." })
+    }
+  }
+
+  if not runs.is_empty() or state.outcome() is not none { return runs }
+  [Run { text: advice(state.memory.is_lit(state.position)) }]
+}
+
+table advice(is_lit: Bool) -> Str {
+  true  => "The flames are a memory. They've followed one arrow for each 2 turns of age."
+  false => "The ground is a memory. New dams have grown where sulfur has hardened."
+}
+
+pub fn verdict(state: Game, outcome: Outcome) -> List<Run> {
+  spare = state.turns_left().with_noun("turn", "turns")
+  injuries = state.injuries.with_noun("injury", "injuries")
+  (text, style) = match outcome {
+    :escaped => ("You're out with every instrument, {spare} to spare and {injuries}.", green)
+    :too_hurt => ("You're too hurt to go on, and radio for rescue.", red)
+    :out_of_time => ("The fifth dawn breaks, and the helicopter leaves without you.", red)
+  }
+
+  [Run { text: " {text} ", style: Style { ..style, reverse: true } }]
+}
+
+pub fn hint(text: Str) -> List<Run> { [Run { text, style: faint }] }

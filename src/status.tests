@@ -1,0 +1,21 @@
+import ./game { Expedition, Station }
+import ./sketches { sketch, spurt }
+
+fn plain(runs: [Run]) -> Text { runs.map(run => run.text).join("").trim() }
+
+test "the line says how many sides are hot, and whether it's safe to stay" {
+  expect plain(heat_line(Heat { sides: 0, is_underfoot: false })).starts_with("Cool air.")
+  expect plain(heat_line(Heat { sides: 1, is_underfoot: false })).starts_with("HEAT on 1 side.")
+  expect plain(heat_line(Heat { sides: 0, is_underfoot: true })).starts_with("HEAT UNDERFOOT.")
+  both = plain(heat_line(Heat { sides: 2, is_underfoot: true }))
+  expect both.starts_with("HEAT UNDERFOOT, and on 2 sides.")
+}
+
+test "an instrument can be snatched from a flame, at the cost of a heart" {
+  crater = sketch(["555"], [spurt(1, warmth: 99)])
+  stations = [Station { instrument: :gas_sampler, cell: 1 }]
+  var state = Game.new(Expedition { crater, start: 0, exit: 2, stations })
+  state.act(:walk(:east))
+  expect plain(news(state)) == "Blue fire burns you! You pack the gas sampler. Now get out at X."
+  expect plain(kit(state)).ends_with("♥♥♡")
+}
