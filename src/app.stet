@@ -2,7 +2,10 @@
 import ./game { Action, Game }
 import ./route
 
-pub type App { pub readonly seed: Int, pub readonly game: Game }
+// A game in progress is only given up at a second q, since that key is beside W and A.
+pub type Mode = briefing | playing | quitting
+
+pub type App { pub readonly seed: Int, pub readonly game: Game, pub mode: Mode = :briefing }
 
 // A random seed is short, so that it's easy to pass on.
 pub fn random_seed() -> Int { Random.below(100_000) }
@@ -10,3 +13,12 @@ pub fn random_seed() -> Int { Random.below(100_000) }
 pub fn App.new(seed: Int) -> App { App { seed, game: route.challenge(seed).game } }
 
 pub fn App.act(edit self, action: Action) { @game.act(action) }
+
+pub fn App.is_under_way(self) -> Bool {
+  @game.outcome() is none and @game.memory.time > game.start_time
+}
+
+// Starts again with no briefing. This is refused while it would throw a game away.
+pub fn App.restart(edit self, seed: Int) {
+  if not @is_under_way() { self = App { ..App.new(seed), mode: :playing } }
+}

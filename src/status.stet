@@ -109,3 +109,5 @@ pub fn verdict(state: Game, outcome: Outcome) -> List<Run> {
 }
 
 pub fn hint(text: Str) -> List<Run> { [Run { text, style: faint }] }
+
+pub fn warning(text: Str) -> List<Run> { [Run { text, style: orange }] }

@@ -1,7 +1,8 @@
 // What the screen shows, and what each key does.
 import extra/term_ui as ui
-import extra/tui { Frame, Key }
-import ./app { App }
+import extra/tui { Frame, Key, Run }
+import ./app { App, random_seed }
+import ./briefing
 import ./chart
 import ./game { Action }
 import ./grid
@@ -26,14 +27,14 @@ pub fn show(edit app: App) {
     fits = columns >= screen_columns and rows >= screen_rows
     ui.intercept_keys(event => {
       :key(key, :plain) = event else return false
-      if key == :char('q') { ui.quit() } else if fits { press(edit app, key) }
+      if fits { press(edit app, key) } else if key == :char('q') { ui.quit() }
       true
     })
 
     if fits {
       ui.canvas((edit frame) => {
         (left, top) = ((columns - screen_columns) / 2, (rows - screen_rows) / 2)
-        frame.put_frame(left, top, game_screen(app))
+        frame.put_frame(left, top, screen(app))
       })
     } else {
       ui.text("Make the window at least {screen_columns} by {screen_rows}, or press q to quit.")
@@ -42,14 +43,49 @@ pub fn show(edit app: App) {
 }
 
 fn press(edit app: App, key: Key) {
-  if action_for(key) is some(action) { app.act(action) }
+  mode = replace(edit app.mode, :playing)
+  if key == :char('q') {
+    if mode == :quitting or not app.is_under_way() { ui.quit() } else { app.mode = :quitting }
+    return
+  }
+
+  // Any other key only closes the briefing, or the question about quitting.
+  if mode != :playing { return }
+
+  match key {
+    :char('?') => app.mode = :briefing
+    :char('r') => app.restart(app.seed)
+    :char('n') => app.restart(random_seed())
+    else => if action_for(key) is some(action) { app.act(action) }
+  }
 }
 
-fn game_screen(app: App) -> Frame {
+fn screen(app: App) -> Frame {
   var frame = Frame.new((screen_columns, screen_rows))
-  kit = status.kit(app.game)
+  if app.mode == :briefing { briefing.draw(edit frame) } else { draw_game(edit frame, app) }
+  frame
+}
+
+fn key_help(app: App) -> List<Run> {
+  if app.mode == :quitting {
+    return status.warning("Press q again to give up this game, or any other key to go on.")
+  }
+
+  walk = if app.game.outcome() is none { "arrows walk   Space waits   " } else { "" }
+  restart = if app.game.outcome() is not none {
+    "r same crater again   n new crater   "
+  } else if app.is_under_way() {
+    ""
+  } else {
+    "n new crater   "
+  }
+
+  status.hint("{walk}{restart}? help   q quits")
+}
+
+fn draw_game(edit frame: Frame, app: App) {
   frame.put_row(1, 0, status.clock(app.game))
-  frame.put_row(1 + chart.width - tui.row_width(kit), 0, kit)
+  put_right(edit frame, 0, status.kit(app.game))
   chart.draw(edit frame, 1, 1, app.game)
 
   first_line = if app.game.outcome() is some(outcome) {
@@ -58,12 +94,14 @@ fn game_screen(app: App) -> Frame {
     status.heat_line(app.game.heat())
   }
 
-  lines = [
-    first_line,
-    status.news(app.game),
-    chart.legend(),
-    status.hint("arrows walk   Space waits   q quits"),
-  ]
+  lines = [first_line, status.news(app.game), chart.legend(), key_help(app)]
   for i, line in lines { frame.put_row(1, 1 + grid.rows + i, line) }
-  frame
+  if app.mode == :playing {
+    put_right(edit frame, screen_rows - 1, status.hint("#{app.seed}"))
+  }
+}
+
+// Lines up the end of `runs` with the right edge of the map.
+fn put_right(edit frame: Frame, row: Int, runs: [Run]) {
+  frame.put_row(1 + chart.width - tui.row_width(runs), row, runs)
 }

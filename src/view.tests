@@ -1,11 +1,24 @@
 // A Session runs the view with no terminal.
 import ./route
 
+type Player { app: App, session: ui.Session }
+
+fn Player.new(seed: Int = 1) -> Player {
+  Player { app: App.new(seed), session: ui.Session.new((80, 24)) }
+}
+
+// Types these keys all at once, and returns the screen.
+fn Player.press(edit self, keys: Str) -> Text {
+  edit state = @app
+  @session.send_keys(keys)
+  @session.render((edit provider) => with ui.View = edit provider { show(edit state) }).text()
+}
+
+// Closes the briefing first.
 fn after_typing(keys: Str) -> (App, Text) {
-  var app = App.new(1), session = ui.Session.new((80, 24))
-  session.send_keys(keys)
-  frame = session.render((edit provider) => with ui.View = edit provider { show(edit app) })
-  (app, frame.text())
+  var player = Player()
+  text = player.press("\r{keys}")
+  (player.app, text)
 }
 
 test "the arrows, WASD and HJKL all walk" {
@@ -51,7 +64,33 @@ test "she's told when the way is blocked, and when time has run out" {
 
 test "in a window that's too small, she stays where she is" {
   var app = App.new(1), session = ui.Session.new(each((79, 24), (80, 23), (1, 1)))
-  session.send_keys("ddq")
+  session.send_keys("\rddq")
   _ = session.render((edit provider) => with ui.View = edit provider { show(edit app) })
   expect app.game.turns_left() == 140 and session.has_quit()
+}
+
+test "the briefing comes first and at ?, and the key that closes it takes no turn" {
+  var player = Player()
+  expect player.press("")
+    .contains("Arrows, WASD or HJKL walk. Space waits. ? shows this page, and q quits.")
+  expect player.press("d").contains("140 turns left")
+  expect player.press("d?").contains("BLUE FIRE, GRAY GROUND")
+  expect player.press("d").contains("139 turns left")
+}
+
+test "one slip of a finger doesn't end a game" {
+  var player = Player()
+  expect player.press("\rdrnq").contains("Press q again")
+  expect player.press("d").contains("139 turns left") and not player.session.has_quit()
+  _ = player.press("qq")
+  expect player.session.has_quit()
+}
+
+test "after a game, r plays the same crater and n another" {
+  over = ".".repeat(140)
+  expect after_typing("{over}r").0.game == App.new(1).game
+
+  Random.below.answer_next(7)
+  (next, text) = after_typing("{over}n")
+  expect next.game == App.new(7).game and text.contains("#7")
 }
