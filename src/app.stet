@@ -2,17 +2,33 @@
 import ./game { Action, Game }
 import ./route
 
+// A terminal doesn't say that a key is held. It just repeats the key, faster than this.
+const repeat_gap = 250ms
+
 // A game in progress is only given up at a second q, since that key is beside W and A.
 pub type Mode = briefing | playing | quitting
 
-pub type App { pub readonly seed: Int, pub readonly game: Game, pub mode: Mode = :briefing }
+pub type App {
+  pub readonly seed: Int,
+  pub readonly game: Game,
+  pub mode: Mode = :briefing,
+  pub readonly has_flinched: Bool = false,
+  last_press: (Action, Duration)? = none,
+}
 
 // A random seed is short, so that it's easy to pass on.
 pub fn random_seed() -> Int { Random.below(100_000) }
 
 pub fn App.new(seed: Int) -> App { App { seed, game: route.challenge(seed).game } }
 
-pub fn App.act(edit self, action: Action) { @game.act(action) }
+// Plays the action of a key that arrived at `now`. A key that's held stops working where it could
+// burn her, since a warning is no use without the time to read it.
+pub fn App.act(edit self, action: Action, now: Duration) {
+  is_held = @last_press is some((last, then)) and last == action and now - then < repeat_gap
+  @last_press = (action, now)
+  @has_flinched = is_held and @game.outcome() is none and @game.heat().threatens(action)
+  if not @has_flinched { @game.act(action) }
+}
 
 pub fn App.is_under_way(self) -> Bool {
   @game.outcome() is none and @game.memory.time > game.start_time

@@ -47,6 +47,11 @@ pub type Game {
 
 pub fn Heat.is_felt(self) -> Bool { @sides > 0 or @is_underfoot }
 
+// Whether this action might burn her, for all that the heat can tell.
+pub fn Heat.threatens(self, action: Action) -> Bool {
+  if action is :wait { @is_underfoot } else { @sides > 0 }
+}
+
 // Whether she's burned by spending the turn from `now` to `next` in this cell. A flame that arrives
 // during the turn counts, and so does one that leaves.
 fn burns(now: Crater, next: Crater, cell: Cell) -> Bool {

@@ -56,7 +56,7 @@ fn press(edit app: App, key: Key) {
     :char('?') => app.mode = :briefing
     :char('r') => app.restart(app.seed)
     :char('n') => app.restart(random_seed())
-    else => if action_for(key) is some(action) { app.act(action) }
+    else => if action_for(key) is some(action) { app.act(action, ui.elapsed()) }
   }
 }
 
@@ -69,6 +69,10 @@ fn screen(app: App) -> Frame {
 fn key_help(app: App) -> List<Run> {
   if app.mode == :quitting {
     return status.warning("Press q again to give up this game, or any other key to go on.")
+  }
+
+  if app.has_flinched {
+    return status.warning("You flinch from the heat. Pause before you repeat that key.")
   }
 
   walk = if app.game.outcome() is none { "arrows walk   Space waits   " } else { "" }

@@ -14,16 +14,21 @@ fn Player.press(edit self, keys: Str) -> Text {
   @session.render((edit provider) => with ui.View = edit provider { show(edit state) }).text()
 }
 
-// Closes the briefing first.
+// Closes the briefing, and then types a key every second.
 fn after_typing(keys: Str) -> (App, Text) {
-  var player = Player()
-  text = player.press("\r{keys}")
+  var player = Player(), text = player.press("\r")
+  for key in keys.chars {
+    player.session.advance(1s)
+    text = player.press("{key}")
+  }
+
   (player.app, text)
 }
 
 test "the arrows, WASD and HJKL all walk" {
-  (app, _) = after_typing(each("\x1b[C\x1b[A\x1b[D\x1b[B\x1b[B", "dwass", "lkhjj"))
-  expect app.game.position == 10 * grid.columns and app.game.turns_left() == 135
+  var player = Player()
+  _ = player.press("\r" + each("\x1b[C\x1b[A\x1b[D\x1b[B\x1b[B", "dwass", "lkhjj"))
+  expect player.app.game.position == 10 * grid.columns and player.app.game.turns_left() == 135
 }
 
 test "Space and the period wait, and other keys take no turn" {
@@ -93,4 +98,17 @@ test "after a game, r plays the same crater and n another" {
   Random.below.answer_next(7)
   (next, text) = after_typing("{over}n")
   expect next.game == App.new(7).game and text.contains("#7")
+}
+
+test "a held key stops at the heat, and works again after a pause" {
+  var player = Player(), text = player.press("\r")
+  for _ in 0..50 {
+    player.session.advance(30ms)
+    text = player.press("d")
+  }
+
+  expect text.contains("HEAT on") and text.contains("You flinch") and player.app.game.injuries == 0
+  stopped_at = player.app.game.position
+  player.session.advance(250ms)
+  expect not player.press("d").contains("You flinch") and player.app.game.position == stopped_at + 1
 }
