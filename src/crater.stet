@@ -11,7 +11,7 @@ pub const layer_height = 3
 // Crust of this many layers is a dam.
 pub const dam_layers = 2
 
-// A flame gutters when its sulfur has fewer than this many moves left.
+// A flame gutters when any of its sulfur has fewer than this many moves left.
 const guttering_warmth = 2
 
 // Sulfur and the researcher both keep to the rock.
@@ -89,8 +89,8 @@ pub fn Crater.is_aflame(self, cell: Cell) -> Bool { @blobs.any(blob => blob.cell
 
 pub fn Crater.flame(self, cell: Cell) -> Flame {
   if not @is_aflame(cell) { return :absent }
-  is_strong = @blobs.any(blob => blob.cell == cell and blob.warmth >= guttering_warmth)
-  if is_strong { :burning } else { :guttering }
+  is_cooling = @blobs.any(blob => blob.cell == cell and blob.warmth < guttering_warmth)
+  if is_cooling { :guttering } else { :burning }
 }
 
 // The crater one turn later. All the blobs move at once, by the slopes from before the creep.

@@ -36,3 +36,10 @@ test "a vent pours and rests by turns" {
   flames = List.filled_by(6, creep => after_turns(start, 2 * creep + 2).is_aflame(0))
   expect flames == [true, true, false, true, true, false]
 }
+
+test "a pool gutters before it leaves crust, even while hotter sulfur burns in it" {
+  start = sketch(["5"], [spurt(0, warmth: 4, pours: 6)])
+  expect after_turns(start, 6).flame(0) == :burning
+  expect after_turns(start, 10).flame(0) == :guttering and after_turns(start, 10).crust[0] == 0
+  expect after_turns(start, 12).crust[0] == 1
+}
