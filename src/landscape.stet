@@ -6,10 +6,16 @@ import ./game { Expedition, Instrument, Station }
 import ./grid { Cell, cell_count }
 
 const hill_count = 18
-const vent_count = 11
 const middle_row = grid.rows / 2
 const start: Cell = middle_row * grid.columns
 const exit: Cell = start + grid.columns - 1
+
+// Up to `count` things, at least `gap` steps apart, in a ring. See `toward_rim`.
+data Pattern { count: Int, gap: Int, inner: F64, outer: F64 }
+
+// The instruments are mostly below the vents, so she can't just walk around the rim.
+const vent_pattern = Pattern { count: 11, gap: 5, inner: 0.7, outer: 1.0 }
+const station_pattern = Pattern { count: Instrument.all.size, gap: 9, inner: 0.3, outer: 0.8 }
 
 // A position on the map, from -1 to 1 each way.
 data Point { x: F64, y: F64 }
@@ -62,26 +68,25 @@ fn shape_terrain(edit rng: Rng) -> [Terrain; cell_count] {
   terrain
 }
 
-// Picks up to `count` cells of rock at random, away from the middle of the crater. Each is at least
-// `gap` steps from the others, and at least three from every cell in `taken`.
+// Picks cells of rock at random, as many as fit the pattern. Each is at least three steps from
+// every cell in `taken`.
 fn scatter(
   edit rng: Rng,
   terrain: [Terrain; cell_count],
-  count: Int,
-  gap: Int,
+  pattern: Pattern,
   taken: [Cell],
 ) -> List<Cell> {
   var candidates = List<Cell>(), chosen = List<Cell>()
   for cell in 0..cell_count {
+    is_in_ring = pattern.inner < point(cell).toward_rim() <= pattern.outer
     is_clear = taken.all(other => grid.distance(cell, other) >= 3)
-    if terrain[cell] is :rock(_) and point(cell).toward_rim() > 0.6 and is_clear {
-      candidates.push(cell)
-    }
+    if terrain[cell] is :rock(_) and is_in_ring and is_clear { candidates.push(cell) }
   }
 
   rng.shuffle(edit candidates)
   for cell in candidates {
-    if chosen.size < count and chosen.all(other => grid.distance(cell, other) >= gap) {
+    if chosen.size < pattern.count
+        and chosen.all(other => grid.distance(cell, other) >= pattern.gap) {
       chosen.push(cell)
     }
   }
@@ -102,8 +107,8 @@ fn make_vent(edit rng: Rng, cell: Cell) -> Vent {
 // Returns none if there wasn't room for every instrument.
 pub fn propose(edit rng: Rng) -> Expedition? {
   terrain = shape_terrain(edit rng)
-  vent_cells = scatter(edit rng, terrain, vent_count, 5, [start, exit])
-  sites = scatter(edit rng, terrain, Instrument.all.size, 10, vent_cells + [start, exit])
+  vent_cells = scatter(edit rng, terrain, vent_pattern, [start, exit])
+  sites = scatter(edit rng, terrain, station_pattern, vent_cells + [start, exit])
   if sites.size < Instrument.all.size { return none }
 
   vents = vent_cells.map(cell => make_vent(edit rng, cell))

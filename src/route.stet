@@ -5,9 +5,9 @@ import ./game { Action, Expedition, Game }
 import ./grid { Cell, cell_count }
 import ./landscape
 
-// The best route has to take more turns than the four days have, and still leave some to spare for
-// a player who can't see everything.
-const shortest_par = 81
+// The best route has to take more turns than the four nights have, and still leave some to spare
+// for a player who can't see everything.
+const shortest_par = 70
 const longest_par = 100
 
 const actions: [Action; 5] = [:wait, :walk(:north), :walk(:east), :walk(:south), :walk(:west)]
@@ -86,10 +86,12 @@ pub fn challenge(seed: Int) -> Challenge {
   var rng = random.new(seed)
   loop {
     expedition = landscape.propose(edit rng) else continue
+    start = Game.new(expedition)
+    if start.heat().is_felt() { continue }  // Her first step shouldn't be a gamble.
+
     route = shortest_route(expedition, longest_par) else continue
     if route.size < shortest_par { continue }
 
-    start = Game.new(expedition)
     if not wins_unhurt(start, route) { panic("the search and the game disagree") }
     return Challenge { game: start, route }
   }

@@ -22,9 +22,10 @@ test "there's no route past a flame that never goes out" {
   expect shortest_route(corridor([spurt(3, warmth: 200)]), 100) is none
 }
 
-test "a seed gives one challenge, whose best route takes 81 to 100 turns" {
+test "a seed gives one challenge, whose best route takes 70 to 100 turns" {
   seed = each(0, 1, 2, -1, Int.max_value())
   first = challenge(seed)
   expect wins_unhurt(first.game, first.route) and first == challenge(seed)
-  expect 81 <= first.route.size <= 100 and first != challenge(3)
+  expect not first.game.heat().is_felt()
+  expect 70 <= first.route.size <= 100 and first != challenge(3)
 }
