@@ -1,4 +1,5 @@
 // Draws the map. Each cell of rock is a symbol, and then the age of the part that's remembered.
+import colors { ColorSupport }
 import extra/tui { Color, Frame, Run, Style }
 import ./crater { Flame, Ground }
 import ./game { Game }
@@ -102,29 +103,41 @@ fn age_text(age: Int) -> Text {
   "{age}".char_list().map(digit => small_digits[Int(digit) - Int('0')]).join("")
 }
 
-fn draw_rock(edit frame: Frame, x: Int, y: Int, game: Game, cell: Cell, ground: Ground) {
-  flame = game.memory.sightings[cell].flame
-  colors = look(ground, flame, game.memory.is_lit(cell))
-  plain = colors.style()
-  (mark, style) = landmark(game, cell) else (symbol(game, cell, ground, flame), plain)
-  frame.put(x, y, mark, style)
+// The styles of a cell's symbol and of its age.
+fn styles(paints: Look, is_lit: Bool, palette: ColorSupport) -> (Style, Style) {
+  plain = paints.style()
+  match palette {
+    :true_color | :ansi256 =>
+      (plain, Style { ..plain, color: paints.back.mix(paints.ink, 45).color() })
+    :ansi16 => (plain, plain)  // A fainter ink would come out the same as its background.
+    :no_color | :plain => (Style { reverse: is_lit }, Style { reverse: is_lit })
+  }
+}
 
-  faint = Style { ..plain, color: colors.back.mix(colors.ink, 45).color() }
-  frame.put(x + 1, y, age_text(game.memory.age(cell)).pad_end(cell_width - 1), faint)
+fn rock_runs(game: Game, cell: Cell, ground: Ground, palette: ColorSupport) -> [Run; 2] {
+  (flame, is_lit) = (game.memory.sightings[cell].flame, game.memory.is_lit(cell))
+  (symbol_style, age_style) = styles(look(ground, flame, is_lit), is_lit, palette)
+  age = Run { text: age_text(game.memory.age(cell)).pad_end(cell_width - 1), style: age_style }
+  (mark, style) = landmark(game, cell)
+    else return [Run { text: symbol(game, cell, ground, flame), style: symbol_style }, age]
+
+  // A landmark covers the symbol, so it's underlined where that was a danger.
+  underline = flame != :absent or ground.is_dam()
+  [Run { text: mark, style: Style { ..style, underline } }, age]
 }
 
 fn draw_lake(edit frame: Frame, x: Int, y: Int, is_lit: Bool) {
   water = if is_lit { Paint(60, 190, 175) } else { Paint(8, 48, 48) }
-  ripple = water.mix(Paint(210, 255, 245), 30)
-  frame.put(x, y, "~ ~", Style { background: water.color(), color: ripple.color() })
+  ripple = if is_lit { Paint(215, 235, 230) } else { Paint(85, 105, 105) }
+  frame.put(x, y, "~ ~", Look { back: water, ink: ripple }.style())
 }
 
 // `left` and `top` are where the map's corner goes.
-pub fn draw(edit frame: Frame, left: Int, top: Int, game: Game) {
+pub fn draw(edit frame: Frame, left: Int, top: Int, game: Game, palette: ColorSupport) {
   for cell in 0..grid.cell_count {
     (x, y) = (left + grid.column(cell) * cell_width, top + grid.row(cell))
     if game.memory.sightings[cell].ground is some(ground) {
-      draw_rock(edit frame, x, y, game, cell, ground)
+      frame.put_row(x, y, rock_runs(game, cell, ground, palette))
     } else if game.is_lake(cell) {
       draw_lake(edit frame, x, y, game.memory.is_lit(cell))
     }

@@ -1,4 +1,6 @@
 import ./game { Expedition, Station }
+import ./light
+import ./route
 import ./sketches { at, sketch, spurt }
 
 // The top row of the map, after she has waited so long.
@@ -10,7 +12,7 @@ fn top_row(turns: Int) -> Text {
   for _ in 0..turns { game.act(:wait) }
 
   var frame = Frame.new((width, grid.rows))
-  draw(edit frame, 0, 0, game)
+  draw(edit frame, 0, 0, game, :true_color)
   frame.text().lines()[0].trim_end()
 }
 
@@ -23,4 +25,40 @@ test "by day the map has today's ground and last night's flame, with its age" {
 
 test "by night the map has the flames as they are, and the age of the ground" {
   expect top_row(22) == "Ω₆ →₅ ·₅ ←₅ →₄ #₄ ~ ~@₃ C₃ X₃"
+}
+
+// The rows of the map, as a terminal with these colors shows them.
+fn on_terminal(game: Game, palette: ColorSupport) -> List<List<Run>> {
+  var frame = Frame.new((width, grid.rows))
+  draw(edit frame, 0, 0, game, palette)
+  frame.runs().map(runs => {
+    var pane = tui.Pane.new(width + 1, 1, 0)
+    _ = pane.push(tui.format_runs(runs, palette))
+    pane.row(0)
+  })
+}
+
+test "no symbol or age vanishes into its background, however few colors there are" {
+  palette: ColorSupport = each(:ansi16, :ansi256, :true_color)
+  var game = route.challenge(1).game
+  for _ in 0..light.cycle_turns {
+    game.act(:wait)
+    for runs in on_terminal(game, palette) {
+      for run in runs {
+        expect run.text.is_blank() or run.style.color != run.style.background
+      }
+    }
+  }
+}
+
+test "with no colors, day is told from night, and an instrument in a flame is underlined" {
+  crater = sketch(["555"], [spurt(1, warmth: 99)])
+  stations = [Station { instrument: :camera, cell: 1 }]
+  var game = Game.new(Expedition { crater, start: 0, exit: 2, stations })
+  expect on_terminal(game, :no_color)[0].any(run => run.style.reverse)
+  for _ in 0..20 { game.act(:wait) }
+
+  night = on_terminal(game, :no_color)[0]
+  expect not night.any(run => run.style.reverse)
+  expect night.filter(run => run.style.underline).map(run => run.text) == ["C"]
 }

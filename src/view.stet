@@ -1,4 +1,5 @@
 // What the screen shows, and what each key does.
+import colors { ColorSupport }
 import extra/term_ui as ui
 import extra/tui { Frame, Key, Run }
 import ./app { App, random_seed }
@@ -21,7 +22,7 @@ table action_for(key: Key) -> Action? {
 }
 
 // This runs again after every key, so it changes the state only in `press`.
-pub fn show(edit app: App) {
+pub fn show(edit app: App, palette: ColorSupport = :true_color) {
   ui.with_size((columns, rows) => {
     // She mustn't walk while the warning of heat is off the screen.
     fits = columns >= screen_columns and rows >= screen_rows
@@ -34,7 +35,7 @@ pub fn show(edit app: App) {
     if fits {
       ui.canvas((edit frame) => {
         (left, top) = ((columns - screen_columns) / 2, (rows - screen_rows) / 2)
-        frame.put_frame(left, top, screen(app))
+        frame.put_frame(left, top, screen(app, palette))
       })
     } else {
       ui.text("Make the window at least {screen_columns} by {screen_rows}, or press q to quit.")
@@ -60,9 +61,14 @@ fn press(edit app: App, key: Key) {
   }
 }
 
-fn screen(app: App) -> Frame {
+fn screen(app: App, palette: ColorSupport) -> Frame {
   var frame = Frame.new((screen_columns, screen_rows))
-  if app.mode == :briefing { briefing.draw(edit frame) } else { draw_game(edit frame, app) }
+  if app.mode == :briefing {
+    briefing.draw(edit frame)
+  } else {
+    draw_game(edit frame, app, palette)
+  }
+
   frame
 }
 
@@ -87,10 +93,10 @@ fn key_help(app: App) -> List<Run> {
   status.hint("{walk}{restart}? help   q quits")
 }
 
-fn draw_game(edit frame: Frame, app: App) {
+fn draw_game(edit frame: Frame, app: App, palette: ColorSupport) {
   frame.put_row(1, 0, status.clock(app.game))
   put_right(edit frame, 0, status.kit(app.game))
-  chart.draw(edit frame, 1, 1, app.game)
+  chart.draw(edit frame, 1, 1, app.game, palette)
 
   first_line = if app.game.outcome() is some(outcome) {
     status.verdict(app.game, outcome)
