@@ -105,7 +105,18 @@ pub fn Game.outcome(self) -> Outcome? {
   none
 }
 
+// Whether this action would take her into molten sulfur, or let molten sulfur reach her.
+spec fn Game.meets_flame(self, action: Action) -> Bool {
+  to = destination(@crater, @position, action) else return false
+  (any blob in @crater.blobs { blob.cell == to })
+    or (any blob in @crater.after_turn().blobs { blob.cell == to })
+}
+
 pub fn Game.heat(self) -> Heat {
+  // No flame goes unfelt, and there are no false alarms.
+  claim result.sides == Direction.all.count(direction => @meets_flame(:walk(direction)))
+  claim result.is_underfoot == @meets_flame(:wait)
+
   next = @crater.after_turn()
   var sides = 0
   for direction in Direction.all {
@@ -119,6 +130,27 @@ pub fn Game.heat(self) -> Heat {
 
 // Plays one turn. No time passes if the way is blocked, or the game is over.
 pub fn Game.act(edit self, action: Action) {
+  spec before = old self
+  spec is_turn =
+    before.outcome() is none and destination(before.crater, before.position, action) is not none
+
+  // She's burned just when she meets a flame.
+  claim if is_turn { (@report.injury == :burn) == before.meets_flame(action) }
+
+  // She never ends up in a flame without having felt it before she acted.
+  claim if before.heat() returns warning {
+    if is_turn and @crater.is_aflame(@position) { warning.threatens(action) }
+  }
+
+  // The only injury that comes with no heat is a fall on a dam in the dark.
+  claim if before.heat() returns warning {
+    if @injuries != before.injuries and not warning.threatens(action) {
+      @report.injury == :fall
+        and before.crater.is_dam(@position)
+        and not light.is_lit(@position, before.crater.time)
+    }
+  }
+
   if @outcome() is not none { return }
   to = destination(@crater, @position, action) else {
     @report = Report { is_blocked: true }
