@@ -73,8 +73,22 @@ pub fn Crater.slope(self, cell: Cell) -> Direction? {
   way
 }
 
+spec fn Crater.is_below(self, a: Cell, b: Cell) -> Bool {
+  @terrain[a] is :rock(under_a)
+    and @terrain[b] is :rock(under_b)
+    and under_a + @crust[a] * layer_height < under_b + @crust[b] * layer_height
+}
+
 // Where sulfur in this cell goes at the next creep.
 pub fn Crater.downhill(self, cell: Cell) -> Cell {
+  // Sulfur never jumps, climbs, drifts on the level or leaves the rock.
+  claim result == cell or (grid.distance(cell, result) == 1 and @is_below(result, cell))
+
+  // It passes up no lower neighbor.
+  claim every other: Cell {
+    if grid.distance(cell, other) == 1 { not @is_below(other, result) }
+  }
+
   direction = @slope(cell) else return cell
   grid.neighbor(cell, direction) else panic("a slope leads to a neighbor")
 }
@@ -95,6 +109,38 @@ pub fn Crater.flame(self, cell: Cell) -> Flame {
 
 // The crater one turn later. All the blobs move at once, by the slopes from before the creep.
 pub fn Crater.after_turn(self) -> Crater {
+  spec is_creep = (@time + 1) % turns_per_creep == 0
+  claim result.time == @time + 1 and result.terrain == @terrain and result.vents == @vents
+  claim if not is_creep { result.blobs == @blobs and result.crust == @crust }
+
+  // Each warm blob moves and cools by one step, and each cold one hardens where it lies.
+  claim if is_creep {
+    moved = @blobs.filter(blob => blob.warmth > 0)
+    result.blobs.size >= moved.size and every i in 0..moved.size {
+      result.blobs[i].cell == @downhill(moved[i].cell)
+        and result.blobs[i].warmth == moved[i].warmth - 1
+    }
+  }
+
+  claim if is_creep {
+    every cell in 0..cell_count {
+      result.crust[cell]
+        == @crust[cell] + @blobs.count(blob => blob.cell == cell and blob.warmth == 0)
+    }
+  }
+
+  // No sulfur is lost, and none appears but at a vent.
+  claim if is_creep {
+    result.blobs.size + result.crust.sum()
+      == @blobs.size
+        + @crust.sum()
+        + @vents.count(vent => vent.is_pouring(result.time / turns_per_creep))
+  }
+
+  claim every i in @blobs.count(blob => blob.warmth > 0 or not is_creep)..result.blobs.size {
+    @vents.any(vent => vent.cell == result.blobs[i].cell and vent.warmth == result.blobs[i].warmth)
+  }
+
   time = @time + 1
   if time % turns_per_creep != 0 { return Crater { ..copy self, time } }
 

@@ -134,6 +134,9 @@ pub fn Game.act(edit self, action: Action) {
   spec is_turn =
     before.outcome() is none and destination(before.crater, before.position, action) is not none
 
+  // The crater takes its one turn, whatever she does or sees.
+  claim if is_turn { @crater == before.crater.after_turn() } else { @crater == before.crater }
+
   // She's burned just when she meets a flame.
   claim if is_turn { (@report.injury == :burn) == before.meets_flame(action) }
 
