@@ -44,6 +44,7 @@ pub type Game {
   pub readonly injuries: Size = 0,
   pub readonly report: Report = Report {},
 }
+  claim @memory.is_up_to_date(@crater)
 
 pub fn Heat.is_felt(self) -> Bool { @sides > 0 or @is_underfoot }
 
@@ -136,6 +137,9 @@ pub fn Game.act(edit self, action: Action) {
 
   // The crater takes its one turn, whatever she does or sees.
   claim if is_turn { @crater == before.crater.after_turn() } else { @crater == before.crater }
+
+  // Her memory of what's hidden is never secretly updated.
+  claim @memory.keeps_hidden(before.memory)
 
   // She's burned just when she meets a flame.
   claim if is_turn { (@report.injury == :burn) == before.meets_flame(action) }

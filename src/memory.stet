@@ -9,8 +9,34 @@ pub data Sighting { ground: Ground?, ground_time: Size, flame: Flame, flame_time
 
 pub type Memory { pub readonly sightings: [Sighting; cell_count], pub readonly time: Size }
 
+// What she can see now is in her memory just as it is in the crater, with the present time.
+pub spec fn Memory.is_up_to_date(self, crater: Crater) -> Bool {
+  @time == crater.time and every cell in 0..cell_count {
+    seen = @sightings[cell]
+    if light.is_lit(cell, @time) {
+      seen.ground == crater.ground(cell) and seen.ground_time == @time
+    } else {
+      seen.flame == crater.flame(cell) and seen.flame_time == @time
+    }
+  }
+}
+
+// What she can't see now is just as it was in `before`, and so is its time.
+pub spec fn Memory.keeps_hidden(self, before: Memory) -> Bool {
+  every cell in 0..cell_count {
+    (now, then) = (@sightings[cell], before.sightings[cell])
+    if light.is_lit(cell, @time) {
+      now.flame == then.flame and now.flame_time == then.flame_time
+    } else {
+      now.ground == then.ground and now.ground_time == then.ground_time
+    }
+  }
+}
+
 // She begins with a survey of everything, which a day and a night of looking then replace.
 pub fn Memory.new(crater: Crater) -> Memory {
+  claim result.is_up_to_date(crater)
+
   survey = Sighting {
     ground: none,
     ground_time: crater.time,
@@ -28,6 +54,8 @@ pub fn Memory.new(crater: Crater) -> Memory {
 
 // Takes in the ground of each lit cell, and the flame of each dark one.
 pub fn Memory.look(edit self, crater: Crater) {
+  claim @is_up_to_date(crater) and @keeps_hidden(old self)
+
   for cell in 0..cell_count {
     @sightings[cell] = after_look(@sightings[cell], crater, cell)
   }
