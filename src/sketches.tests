@@ -1,6 +1,9 @@
-// Small craters for tests, drawn as text.
+// Craters for tests, most of them drawn as text.
+import random
 import ./crater { Crater, Terrain, Vent }
+import ./game { Expedition }
 import ./grid { Cell, cell_count }
+import ./landscape
 
 pub fn at(x: Int, y: Int) -> Cell { grid.cell_at(x, y) else panic("that's off the map") }
 
@@ -25,4 +28,12 @@ pub fn after_turns(take start: Crater, turns: Int) -> Crater {
   var current = start
   for _ in 0..turns { current = current.after_turn() }
   current
+}
+
+// A full-size crater, which may be too hard to cross.
+pub fn generated(seed: Int) -> Expedition {
+  var rng = random.new(seed)
+  loop {
+    if landscape.propose(edit rng) is some(expedition) { return expedition }
+  }
 }
