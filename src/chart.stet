@@ -114,16 +114,27 @@ fn styles(paints: Look, is_lit: Bool, palette: ColorSupport) -> (Style, Style) {
   }
 }
 
-fn rock_runs(game: Game, cell: Cell, ground: Ground, palette: ColorSupport) -> [Run; 2] {
+fn draw_rock(
+  edit frame: Frame,
+  x: Int,
+  y: Int,
+  game: Game,
+  cell: Cell,
+  ground: Ground,
+  palette: ColorSupport,
+) {
   (flame, is_lit) = (game.memory.sightings[cell].flame, game.memory.is_lit(cell))
   (symbol_style, age_style) = styles(look(ground, flame, is_lit), is_lit, palette)
-  age = Run { text: age_text(game.memory.age(cell)).pad_end(cell_width - 1), style: age_style }
-  (mark, style) = landmark(game, cell)
-    else return [Run { text: symbol(game, cell, ground, flame), style: symbol_style }, age]
+  if landmark(game, cell) is some((mark, style)) {
+    // A landmark covers the symbol, so it's underlined where that was a danger.
+    underline = flame != :absent or ground.is_dam()
+    stands_out = (palette is :no_color | :plain) and not is_lit
+    frame.put(x, y, mark, Style { ..style, underline, reverse: stands_out })
+  } else {
+    frame.put(x, y, symbol(game, cell, ground, flame), symbol_style)
+  }
 
-  // A landmark covers the symbol, so it's underlined where that was a danger.
-  underline = flame != :absent or ground.is_dam()
-  [Run { text: mark, style: Style { ..style, underline } }, age]
+  frame.put(x + 1, y, age_text(game.memory.age(cell)).pad_end(cell_width - 1), age_style)
 }
 
 fn draw_lake(edit frame: Frame, x: Int, y: Int, is_lit: Bool) {
@@ -137,7 +148,7 @@ pub fn draw(edit frame: Frame, left: Int, top: Int, game: Game, palette: ColorSu
   for cell in 0..grid.cell_count {
     (x, y) = (left + grid.column(cell) * cell_width, top + grid.row(cell))
     if game.memory.sightings[cell].ground is some(ground) {
-      frame.put_row(x, y, rock_runs(game, cell, ground, palette))
+      draw_rock(edit frame, x, y, game, cell, ground, palette)
     } else if game.is_lake(cell) {
       draw_lake(edit frame, x, y, game.memory.is_lit(cell))
     }

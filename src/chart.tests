@@ -59,6 +59,12 @@ test "with no colors, day is told from night, and an instrument in a flame is un
   for _ in 0..20 { game.act(:wait) }
 
   night = on_terminal(game, :no_color)[0]
-  expect not night.any(run => run.style.reverse)
+  expect night.filter(run => run.style.reverse).map(run => run.text) == ["@", "C", "X"]
   expect night.filter(run => run.style.underline).map(run => run.text) == ["C"]
+}
+
+test "an age of one digit leaves no gap in the ground" {
+  var frame = Frame.new((width, grid.rows))
+  draw(edit frame, 0, 0, route.challenge(1).game, :true_color)
+  expect frame.runs()[grid.rows / 2].all(run => run.style.background != :usual)
 }
