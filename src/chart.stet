@@ -60,7 +60,10 @@ fn ground_look(ground: Ground, is_lit: Bool) -> Look {
   }
 
   yellowness = if ground.is_dam() { 100 } else if ground.crust > 0 { 28 } else { 0 }
-  Look { back: rock.mix(sulfur, yellowness), ink }
+  Look {
+    back: rock.mix(sulfur, yellowness),
+    ink: if is_lit { ink } else { ink.mix(Paint(255, 240, 170), yellowness) },
+  }
 }
 
 table flame_look(flame: Flame, is_lit: Bool) -> Look? {
@@ -108,7 +111,7 @@ fn styles(paints: Look, is_lit: Bool, palette: ColorSupport) -> (Style, Style) {
   plain = paints.style()
   match palette {
     :true_color | :ansi256 =>
-      (plain, Style { ..plain, color: paints.back.mix(paints.ink, 45).color() })
+      (plain, Style { ..plain, color: paints.back.mix(paints.ink, 55).color() })
     :ansi16 => (plain, plain)  // A fainter ink would come out the same as its background.
     :no_color | :plain => (Style { reverse: is_lit }, Style { reverse: is_lit })
   }
