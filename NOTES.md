@@ -13,3 +13,19 @@ The spec is a short brief. These are the readings that were chosen.
 3. What I remember of a cell stays just as I saw it until I see it again, and the cell shows exactly how many turns ago that was.
 4. Daylight never shows me where the flames are now, and darkness never shows me the ground as it is now.
 5. Every crater that I'm given can be crossed in time, with all the instruments and without an injury.
+
+## Other rules
+- A day is 20 turns and a night 16. Dawn and dusk sweep from west to east, so each cell is lit or dark by itself. A game is 140 turns, and she can get out on the last one.
+- She has watched from the rim for a day and a night before she sets out, so every cell starts with a real memory.
+- The lake, the vents, the instruments and the exit never move, and are on her map in any light.
+- A tie between lowest neighbors goes to the first of north, east, south and west. Sulfur never enters the lake, and nor does she.
+- Each hardened blob adds a layer of crust, which raises the ground. One layer is safe, and two or more are a dam. She can stay on a dam in the dark, or step off it.
+- A flame gutters when any sulfur in its cell has fewer than two moves left.
+- A cell burns her if it has a flame at the start or the end of her turn, so she can't trade places with one. Heat counts the same cells, and says so if the flame is at her feet.
+- An injury doesn't stop her step, so an instrument can be snatched from a flame. A third injury loses the game, even at the exit.
+- A step into the lake or the wall takes no time.
+- A landmark (@, X or an instrument) is underlined if the map has a flame or a dam beneath it.
+- A key that repeats within 250 ms does nothing where it might burn her, so that holding it can't carry her past a warning.
+- A game in progress takes two presses of q to give up, and r and n do nothing during it.
+- In a window under 80 by 24 the game waits, and only q works.
+- She never starts in the heat, and a crater's best route takes 70 to 100 turns.
