@@ -12,7 +12,7 @@ Sulfur creeps one cell along the arrows every second turn, so by day you have to
 
 ## What's proved
 - **Heat comes first.** You're burned only by meeting a flame, and you felt heat before that step or wait. There are no false alarms, and the number of hot sides is exact. The only injury without heat is a fall on a dam in the dark.
-- **Sulfur follows one set of rules.** Every second turn, each warm blob moves to its lowest neighbor, if one is lower, and cools by a step, and each cold one hardens where it lies. None is lost, and none appears but at a vent. A turn does the same to the crater whatever you do or see.
+- **Sulfur follows one set of rules.** At each creep, each warm blob moves to its lowest neighbor, if one is lower, and cools by a step, and each cold one hardens where it lies. None is lost, and none appears but at a vent. A turn does the same to the crater whatever you do or see.
 - **Memory is never secretly updated.** A turn leaves your memory of a lit cell's flame, and of a dark cell's ground, just as it was, along with the time that you saw it. The other half of each cell is taken afresh from the crater, with the present time.
 
 ## What's checked at run time
@@ -20,6 +20,6 @@ Every crater can be crossed in time, with all the instruments and no injury. Bef
 
 ## What's only tested
 - That the screen tells the truth: the symbol and age in each cell, and the line about heat. These are compared with a separate model of the sulfur at every turn of a dozen games.
-- When vents pour, when flames gutter, which way a tie between slopes goes, and the hours of day and night.
+- The pace of the creep, the height of a dam, when vents pour, when flames gutter, which way a tie between slopes goes, and the hours of day and night.
 - That a seed leads to a crater, and always the same one.
 - Falls, winning and losing, the keys, the colors, and putting the terminal back.
