@@ -6,6 +6,7 @@ The spec is a short brief. These are the readings that were chosen.
 - **What does hidden ground cost her?** The spec gives no danger for the night. Here she can climb a dam that she sees, but falls on one in the dark.
 - **Is molten sulfur visible by day?** No. All molten sulfur burns, and daylight hides it with its flame. It shows only once it has hardened.
 - **Does heat say where the flame is?** No, only on how many sides, and whether it's at her feet. A direction would make last night's memory needless.
+- **How slowly may a held key repeat?** A terminal can't tell a held key from a new press, so any repeat within a second counts as held. A keyboard that's set to wait a second or more before it repeats can still carry her past a warning. A longer limit would make everyone pause longer to take the same step twice in the heat.
 
 ## Rules that must always hold
 1. I'm never burned without having felt heat one step before.
@@ -25,7 +26,7 @@ The spec is a short brief. These are the readings that were chosen.
 - An injury doesn't stop her step, so an instrument can be snatched from a flame. A third injury loses the game, even at the exit.
 - A step into the lake or the wall takes no time.
 - A landmark (@, X or an instrument) is underlined if the map has a flame or a dam beneath it.
-- A key that repeats within 250 ms does nothing where it might burn her, so that holding it can't carry her past a warning.
+- A key that comes again within a second does nothing where it might burn her, so that holding it can't carry her past a warning. That counts a press that only closed the briefing or a question, or that came while the window was too small.
 - A game in progress takes two presses of q to give up, and r and n do nothing during it.
 - In a window under 80 by 24 the game waits, and only q works.
 - She never starts in the heat, and a crater's best route takes 70 to 100 turns.

@@ -2,8 +2,10 @@
 import ./game { Action, Game }
 import ./route
 
-// A terminal doesn't say that a key is held. It just repeats the key, faster than this.
-const repeat_gap = 250ms
+// A terminal doesn't say that a key is held. It just repeats the key, faster than this. The first
+// repeat is the slow one, at 250 to 660 ms on most keyboards, and nothing tells it from a new
+// press.
+const repeat_gap = 1s
 
 // A game in progress is only given up at a second q, since that key is beside W and A.
 pub type Mode = briefing | playing | quitting
@@ -29,6 +31,9 @@ pub fn App.act(edit self, action: Action, now: Duration) {
   @has_flinched = is_held and @game.outcome() is none and @game.heat().threatens(action)
   if not @has_flinched { @game.act(action) }
 }
+
+// Notes a key that arrived while the map wasn't in play, since it may still be held once it is.
+pub fn App.skip(edit self, action: Action, now: Duration) { @last_press = (action, now) }
 
 pub fn App.is_under_way(self) -> Bool {
   @game.outcome() is none and @game.memory.time > game.start_time

@@ -28,7 +28,7 @@ pub fn show(edit app: App, palette: ColorSupport = :true_color) {
     fits = columns >= screen_columns and rows >= screen_rows
     ui.intercept_keys(event => {
       :key(key, :plain) = event else return false
-      if fits { press(edit app, key) } else if key == :char('q') { ui.quit() }
+      press(edit app, key, fits)
       true
     })
 
@@ -43,7 +43,17 @@ pub fn show(edit app: App, palette: ColorSupport = :true_color) {
   })
 }
 
-fn press(edit app: App, key: Key) {
+fn press(edit app: App, key: Key, fits: Bool) {
+  if action_for(key) is some(action) {
+    is_in_play = fits and app.mode == :playing
+    if is_in_play { app.act(action, ui.elapsed()) } else { app.skip(action, ui.elapsed()) }
+  }
+
+  if not fits {
+    if key == :char('q') { ui.quit() }
+    return
+  }
+
   mode = replace(edit app.mode, :playing)
   if key == :char('q') {
     if mode == :quitting or not app.is_under_way() { ui.quit() } else { app.mode = :quitting }
@@ -57,7 +67,7 @@ fn press(edit app: App, key: Key) {
     :char('?') => app.mode = :briefing
     :char('r') => app.restart(app.seed)
     :char('n') => app.restart(random_seed())
-    else => if action_for(key) is some(action) { app.act(action, ui.elapsed()) }
+    else => {}
   }
 }
 
@@ -78,7 +88,7 @@ fn key_help(app: App) -> List<Run> {
   }
 
   if app.has_flinched {
-    return status.warning("You flinch from the heat. Pause before you repeat that key.")
+    return status.warning("You flinch from the heat. Let go of that key for a second.")
   }
 
   walk = if app.game.outcome() is none { "arrows walk   Space waits   " } else { "" }

@@ -14,14 +14,29 @@ fn Player.press(edit self, keys: Str) -> Text {
   @session.render((edit provider) => with ui.View = edit provider { show(edit state) }).text()
 }
 
+fn Player.press_after(edit self, pause: Duration, keys: Str) -> Text {
+  @session.advance(pause)
+  @press(keys)
+}
+
+// Types a key every second, and returns the screen.
+fn Player.type_slowly(edit self, keys: Str) -> Text {
+  var text = @press("")
+  for key in keys.chars { text = @press_after(1s, "{key}") }
+  text
+}
+
+// Goes on holding a key that has just been pressed. It first repeats after `delay`, and then fast.
+fn Player.keep_holding(edit self, key: Str, delay: Duration) -> Text {
+  var text = @press_after(delay, key)
+  for _ in 0..40 { text = @press_after(30ms, key) }
+  text
+}
+
 // Closes the briefing, and then types a key every second.
 fn after_typing(keys: Str) -> (App, Text) {
-  var player = Player(), text = player.press("\r")
-  for key in keys.chars {
-    player.session.advance(1s)
-    text = player.press("{key}")
-  }
-
+  var player = Player()
+  text = player.type_slowly("\r{keys}")
   (player.app, text)
 }
 
@@ -109,6 +124,62 @@ test "a held key stops at the heat, and works again after a pause" {
 
   expect text.contains("HEAT on") and text.contains("You flinch") and player.app.game.injuries == 0
   stopped_at = player.app.game.position
-  player.session.advance(250ms)
+  player.session.advance(1s)
   expect not player.press("d").contains("You flinch") and player.app.game.position == stopped_at + 1
+}
+
+// She's in cool air, and one step north is heat. A second step north is into a flame.
+fn two_steps_from_a_flame() -> Player {
+  var player = Player(0)
+  expect player.type_slowly("\r......dddswwwwd").contains("Cool air")
+  player
+}
+
+test "a held key stops at the heat, however long the keyboard takes to begin repeating" {
+  var player = two_steps_from_a_flame()
+  expect player.type_slowly("w").contains("HEAT on")
+  warned = player.app.game
+  text = player.keep_holding("w", each(30ms, 250ms, 500ms, 660ms, 999ms))
+  expect player.app.game == warned and text.contains("HEAT on") and text.contains("You flinch")
+
+  // The flame was really there, and she may still choose to walk into it.
+  expect player.type_slowly("w").contains("Blue fire burns you!")
+}
+
+test "a key that's tapped, and then held, stops at the heat too" {
+  var player = two_steps_from_a_flame()
+  _ = player.type_slowly("w")
+  warned = player.app.game
+  _ = player.press_after(each(100ms, 600ms), "w")
+  _ = player.keep_holding("w", 500ms)
+  expect player.app.game == warned
+}
+
+test "a key that's held to close the briefing or a question doesn't go on into the heat" {
+  var player = two_steps_from_a_flame()
+  _ = player.type_slowly("w")
+  warned = player.app.game
+  _ = player.type_slowly(each("?w", "qw"))
+  _ = player.keep_holding("w", 500ms)
+  expect player.app.game == warned
+}
+
+test "a key that's held while the window grows doesn't go on into the heat" {
+  var player = two_steps_from_a_flame()
+  _ = player.type_slowly("w")
+  warned = player.app.game
+  player.session.resize((60, 20))
+  _ = player.type_slowly("w")
+  player.session.resize((80, 24))
+  _ = player.press("")
+  _ = player.keep_holding("w", 500ms)
+  expect player.app.game == warned
+}
+
+test "another key works at once in the heat, so she can back away" {
+  var player = two_steps_from_a_flame()
+  cool_cell = player.app.game.position
+  _ = player.type_slowly("w")
+  expect not player.press_after(30ms, "s").contains("You flinch")
+  expect player.app.game.position == cool_cell
 }
