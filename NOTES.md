@@ -27,6 +27,6 @@ The spec is a short brief. These are the readings that were chosen.
 - A step into the lake or the wall takes no time.
 - A landmark (@, X or an instrument) is underlined if the map has a flame or a dam beneath it.
 - A key that comes again within a second does nothing where it might burn her, so that holding it can't carry her past a warning. That counts a press that only closed the briefing or a question, or that came while the window was too small.
-- A game in progress takes two presses of q to give up, and r and n do nothing during it.
-- In a window under 80 by 24 the game waits, and only q works.
+- A game in progress takes two presses of q to give up, in a window of any size, and r and n do nothing during it. A q that's held until it repeats counts as two, and Ctrl-C ends the program at once.
+- In a window under 80 by 24 the game waits, and only q works, along with any key to take it back.
 - She never starts in the heat, and a crater's best route takes 70 to 100 turns.

@@ -12,6 +12,8 @@ import ./status
 const screen_columns = 80
 const screen_rows = 24
 
+const quit_question = "Press q again to give up this game, or any other key to go on."
+
 table action_for(key: Key) -> Action? {
   :up or :char('w') or :char('k')    => :walk(:north)
   :right or :char('d') or :char('l') => :walk(:east)
@@ -38,7 +40,7 @@ pub fn show(edit app: App, palette: ColorSupport = :true_color) {
         frame.put_frame(left, top, screen(app, palette))
       })
     } else {
-      ui.text("Make the window at least {screen_columns} by {screen_rows}, or press q to quit.")
+      ui.text(notice_when_small(app))
     }
   })
 }
@@ -49,26 +51,31 @@ fn press(edit app: App, key: Key, fits: Bool) {
     if is_in_play { app.act(action, ui.elapsed()) } else { app.skip(action, ui.elapsed()) }
   }
 
-  if not fits {
-    if key == :char('q') { ui.quit() }
-    return
-  }
-
-  mode = replace(edit app.mode, :playing)
   if key == :char('q') {
-    if mode == :quitting or not app.is_under_way() { ui.quit() } else { app.mode = :quitting }
+    if app.mode == :quitting or not app.is_under_way() { ui.quit() } else { app.mode = :quitting }
     return
   }
 
-  // Any other key only closes the briefing, or the question about quitting.
-  if mode != :playing { return }
+  // Any other key only closes the question about quitting, or a briefing that could be read.
+  match app.mode {
+    :quitting => app.mode = :playing
+    :briefing => if fits { app.mode = :playing }
+    :playing => if fits { run_command(edit app, key) }
+  }
+}
 
+fn run_command(edit app: App, key: Key) {
   match key {
     :char('?') => app.mode = :briefing
     :char('r') => app.restart(app.seed)
     :char('n') => app.restart(random_seed())
     else => {}
   }
+}
+
+fn notice_when_small(app: App) -> Text {
+  if app.mode == :quitting { return quit_question }
+  "Make the window at least {screen_columns} by {screen_rows}, or press q to quit."
 }
 
 fn screen(app: App, palette: ColorSupport) -> Frame {
@@ -83,9 +90,7 @@ fn screen(app: App, palette: ColorSupport) -> Frame {
 }
 
 fn key_help(app: App) -> List<Run> {
-  if app.mode == :quitting {
-    return status.warning("Press q again to give up this game, or any other key to go on.")
-  }
+  if app.mode == :quitting { return status.warning(quit_question) }
 
   if app.has_flinched {
     return status.warning("You flinch from the heat. Let go of that key for a second.")

@@ -183,3 +183,32 @@ test "another key works at once in the heat, so she can back away" {
   expect not player.press_after(30ms, "s").contains("You flinch")
   expect player.app.game.position == cool_cell
 }
+
+test "a game in progress takes two presses of q in a row, in a window of any size" {
+  var player = Player()
+  _ = player.press("\rd" + each("", "?"))
+  player.session.resize(each((80, 24), (60, 20), (79, 24), (80, 23)))
+  expect player.press("q").contains("Press q again") and not player.session.has_quit()
+  expect not player.press("d").contains("Press q again")
+  expect player.press("q").contains("Press q again") and not player.session.has_quit()
+  _ = player.press("q")
+  expect player.session.has_quit() and player.app.game.turns_left() == 139
+}
+
+test "one press of q is enough before the first turn, and after the last" {
+  var player = Player()
+  _ = player.press(each("", "\r", "\ra", "\r" + ".".repeat(140)))
+  player.session.resize(each((80, 24), (60, 20)))
+  _ = player.press("q")
+  expect player.session.has_quit()
+}
+
+test "while the window is too small, no key closes the briefing or changes the crater" {
+  var player = Player()
+  _ = player.press(each("", "\r"))
+  before = player.press("")
+  player.session.resize((60, 20))
+  expect player.press(each("d", " ", "?", "n")).contains("Make the window at least 80 by 24")
+  player.session.resize((80, 24))
+  expect player.press("") == before
+}
