@@ -3,8 +3,7 @@ import ./game { Action, Game }
 import ./route
 
 // A terminal doesn't say that a key is held. It just repeats the key, faster than this. The first
-// repeat is the slow one, at 250 to 660 ms on most keyboards, and nothing tells it from a new
-// press.
+// repeat takes 250 to 660 ms on most keyboards, and nothing tells it from a new press.
 const repeat_gap = 1s
 
 // A game in progress is only given up at a second q, since that key is beside W and A.
@@ -21,7 +20,9 @@ pub type App {
 // A random seed is short, so that it's easy to pass on.
 pub fn random_seed() -> Int { Random.below(100_000) }
 
-pub fn App.new(seed: Int) -> App { App { seed, game: route.challenge(seed).game } }
+pub fn App.new(seed: Int) -> App { App.with_game(seed, route.challenge(seed).game) }
+
+pub fn App.with_game(seed: Int, take game: Game) -> App { App { seed, game } }
 
 // Plays the action of a key that arrived at `now`. A key that's held stops working where it could
 // burn her, since a warning is no use without the time to read it.

@@ -1,40 +1,74 @@
-// Wanders through whole games, and checks all that the map and the heat line say against the model.
+// Wanders through whole games by pressing keys, and checks all that the player's screen says
+// against the model.
+import colors { ColorSupport }
 import random { Rng }
-import extra/tui { Frame, Run }
-import ./chart
-import ./game { Action, Expedition, Game }
+import extra/term_ui as ui
+import extra/tui { Frame, Style }
+import ./app { App }
+import ./game { Expedition, Game }
 import ./model { Model, Place, history, place_of, steps }
 import ./sketches { generated }
-import ./status
+import ./view
 
 // What a player reads in one cell of the map.
 data Reading { symbol: Char, age: Int, is_lit: Bool, is_underlined: Bool }
 
-// With no colors, the lit cells are the ones in reverse video.
-fn read_map(state: Game, rock: [Place]) -> Map<Place, Reading> {
-  var frame = Frame.new((79, 19))
-  for y in 0..19 { frame.put(78, y, "|", tui.Style {}) }  // This keeps a row's last spaces.
-  chart.draw(edit frame, 0, 0, state, :no_color)
-  rows =
-    frame.runs().map(runs => runs.flat_map(run => run.text.char_list().map(c => (c, run.style))))
-  Map.of(rock, ((x, y)) => {
-    glyphs = rows[y][3 * x..3 * x + 3]
-    var age = 0
-    for (digit, _) in glyphs[1..] {
-      if digit != ' ' { age = age * 10 + Int(digit) - Int('₀') }
-    }
+data Screen { top_line: Text, map: Map<Place, Reading>, warning: Text, news: Text }
 
-    (symbol, style) = glyphs[0]
-    ((x, y), Reading { symbol, age, is_lit: glyphs[1].1.reverse, is_underlined: style.underline })
+type Player { app: App, session: ui.Session }
+
+// Types a key after a pause, so that it isn't taken to be held.
+fn Player.press(edit self, key: Str) {
+  @session.advance(1s)
+  @session.send_keys(key)
+}
+
+fn Player.render(edit self, palette: ColorSupport) -> Frame {
+  edit state = @app
+  @session.render((edit provider) => with ui.View = edit provider {
+    view.show(edit state, palette)
   })
 }
+
+// The three characters of each place on the map, with their styles.
+fn glyphs_by_place(frame: Frame, rock: [Place]) -> Map<Place, List<(Char, Style)>> {
+  rows = frame.runs().map(runs => {
+    glyphs = runs.flat_map(run => run.text.char_list().map(c => (c, run.style)))
+    glyphs + List.filled(80 - glyphs.size, (' ', Style {}))
+  })
+
+  Map.of(rock, ((x, y)) => ((x, y), copy rows[1 + y][1 + 3 * x..4 + 3 * x]))
+}
+
+// With no colors, the lit cells are the ones in reverse video.
+fn read_cell(glyphs: [(Char, Style)]) -> Reading {
+  var age = 0
+  for (digit, _) in glyphs[1..] {
+    if digit != ' ' { age = age * 10 + Int(digit) - Int('₀') }
+  }
+
+  (symbol, style) = glyphs[0]
+  Reading { symbol, age, is_lit: glyphs[1].1.reverse, is_underlined: style.underline }
+}
+
+fn Player.read_screen(edit self, rock: [Place]) -> Screen {
+  (plain, colored) = (@render(:no_color), @render(:true_color))
+  lines = plain.text().lines().map(line => line.words().list().join(" "))
+  expect colored.text().lines().map(line => line.words().list().join(" ")) == lines
+
+  glyphs = glyphs_by_place(plain, rock)
+  map = Map.of(rock, place => (place, read_cell(glyphs[place])))
+  Screen { top_line: lines[0], map, warning: lines[20], news: lines[21] }
+}
+
+fn is_landmark(symbol: Char) -> Bool { "@XSTGMC".char_list().has(symbol) }
 
 // The hidden half of the cell must be as it was `age` turns ago, and the other half as it is now.
 fn check_cell(models: [Model], time: Int, place: Place, seen: Reading) {
   ground = models[if seen.is_lit { time } else { time - seen.age }]
   fire = models[if seen.is_lit { time - seen.age } else { time }].molten.get(place)
   is_dam = (ground.layers.get(place) else 0) >= 2
-  if "@XSTGMC".char_list().has(seen.symbol) {
+  if is_landmark(seen.symbol) {
     expect seen.is_underlined == (fire is not none or is_dam)
     return
   }
@@ -52,54 +86,126 @@ fn check_cell(models: [Model], time: Int, place: Place, seen: Reading) {
   expect seen.symbol == by_slope.char_list()[ground.way_down(place) else 4]
 }
 
-fn text(runs: [Run]) -> Text { runs.map(run => run.text).join("") }
+// The model's own account of her trip. `marks` has the instruments that are left.
+data Trip { time: Int, here: Place, exit: Place, marks: Map<Place, Char>, injuries: Int = 0 }
 
-// Plays at random until the game ends. Returns how many turns that took, and how many burns.
-fn wander(edit rng: Rng, expedition: Expedition) -> (Int, Int) {
-  models = history(expedition.crater)
-  rock = models[0].rock.keys()
-  actions: [Action; 5] = [:walk(:north), :walk(:east), :walk(:south), :walk(:west), :wait]
-  var state = Game.new(expedition), time = 40, burns = 0, map = read_map(state, rock)
-  while state.outcome() is none {
-    here = rock.first_where(place => map[place].symbol == '@') else panic("she isn't on the map")
-    targets = steps.map(((across, down)) => (here.0 + across, here.1 + down)) + [here]
-    is_hot =
-      targets.map(place => models[time].molten.has(place) or models[time + 1].molten.has(place))
-
-    warning = text(status.heat_line(state.heat()))
-    hot_sides = is_hot[..4].count(hot => hot)
-    expect warning.contains("HEAT") == is_hot.has(true)
-    expect warning.contains("UNDERFOOT") == is_hot[4]
-    expect warning.contains("on {hot_sides} side") == (hot_sides > 0)
-
-    // She shies from most flames, or few games would reach the later days.
-    choice = rng.below(5)
-    if not rock.has(targets[choice]) or (is_hot[choice] and rng.below(8) > 0) { continue }
-    state.act(actions[choice])
-    time += 1
-    expect text(status.news(state)).contains("burns you") == is_hot[choice]
-    if is_hot[choice] { burns += 1 }
-
-    before = replace(edit map, read_map(state, rock))
-    expect map[targets[choice]].symbol == '@'
-    for place, seen in map {
-      expect seen.age == if seen.is_lit == before[place].is_lit { before[place].age + 1 } else { 1 }
-      check_cell(models, time, place, seen)
-    }
-  }
-
-  (time - 40, burns)
+// The words that end the game, or none while it goes on.
+fn Trip.ending(self) -> Text? {
+  if @injuries == 3 { return "You're too hurt" }
+  if @marks.is_empty() and @here == @exit { return "You're out" }
+  if @time == 180 { "The fifth dawn" } else { none }
 }
 
-test "every symbol, age and warning is true, at every turn of many games" {
-  var rng = random.new(0), longest = 0, all_burns = 0
+fn check_trip(trip: Trip, screen: Screen) {
+  for place, seen in screen.map {
+    landmark: Char? = if place == trip.here {
+      '@'
+    } else if place == trip.exit {
+      'X'
+    } else {
+      trip.marks.get(place)
+    }
+
+    expect if landmark is some(mark) { seen.symbol == mark } else { not is_landmark(seen.symbol) }
+  }
+
+  left = trip.marks.values()
+  kit = "STGMC".char_list().map(mark => if left.has(mark) { "{mark}" } else { "✓" }).join(" ")
+  hearts = ["♥♥♥", "♥♥♡", "♥♡♡", "♡♡♡"][trip.injuries]
+  turns = (180 - trip.time).with_noun("turn", "turns")
+  expect " {screen.top_line}".ends_with(" {turns} left {kit} {hearts}")
+  if trip.time < 180 {
+    expect screen.top_line.starts_with(if screen.map[trip.here].is_lit { "Day" } else { "Night" })
+  }
+}
+
+// `is_hot` is for her four sides, and then for where she stands.
+fn check_warning(warning: Str, is_hot: [Bool]) {
+  hot_sides = is_hot[..4].count(hot => hot)
+  expect warning.contains("HEAT") == is_hot.has(true)
+  expect warning.contains("Cool air") == not is_hot.has(true)
+  expect warning.contains("UNDERFOOT") == is_hot[4]
+  expect warning.contains("on {hot_sides} side") == (hot_sides > 0)
+}
+
+// Plays at random until the game ends. Returns the name of each thing that she met, each time.
+fn wander(edit rng: Rng, expedition: Expedition) -> List<Text> {
+  models = history(expedition.crater)
+  rock = models[0].rock.keys()
+  var trip = Trip {
+    time: 40,
+    here: place_of(expedition.start),
+    exit: place_of(expedition.exit),
+    marks: Map.of(
+      expedition.stations,
+      station => (place_of(station.cell), station.instrument.mark.char_list()[0]),
+    ),
+  }
+
+  var player = Player {
+    app: App.with_game(0, Game.new(expedition)),
+    session: ui.Session.new((80, 24)),
+  }
+
+  player.press("\r")
+  var screen = player.read_screen(rock), met = List<Text>()
+  loop {
+    check_trip(trip, screen)
+    for place, seen in screen.map { check_cell(models, trip.time, place, seen) }
+    if trip.ending() is some(words) {
+      expect screen.warning.starts_with(words)
+      return met + [words]
+    }
+
+    (now, next, here) = (models[trip.time], models[trip.time + 1], trip.here)
+    targets = steps.map(((across, down)) => (here.0 + across, here.1 + down)) + [here]
+    is_hot = targets.map(place => now.molten.has(place) or next.molten.has(place))
+    check_warning(screen.warning, is_hot)
+    hour = if screen.map[here].is_lit { "by day" } else { "by night" }
+    if is_hot[..4].has(true) { met.push("heat beside her {hour}") }
+    if is_hot[4] { met.push("heat underfoot {hour}") }
+
+    // She shies from most flames, or few games would reach the later days.
+    var choice = rng.below(5)
+    while not rock.has(targets[choice]) or (is_hot[choice] and rng.below(8) > 0) {
+      choice = rng.below(5)
+    }
+
+    (to, is_burned) = (targets[choice], is_hot[choice])
+    is_dark_dam = (now.layers.get(to) else 0) >= 2 and not screen.map[to].is_lit
+    falls = is_dark_dam and to != here and not is_burned
+    is_found = trip.marks.swap_remove(to) is not none
+    (trip.time, trip.here) = (trip.time + 1, to)
+    if is_burned or falls {
+      trip.injuries += 1
+      met.push(if falls { "fall" } else { "burn" })
+    }
+
+    player.press(["w", "d", "s", "a", " "][choice])
+    before = replace(edit screen, player.read_screen(rock))
+    expect screen.news.contains("burns you") == is_burned
+    expect screen.news.contains("You fall") == falls
+    expect screen.news.contains("You pack") == is_found
+    for place, seen in screen.map {
+      was = before.map[place]
+      expect seen.age == if seen.is_lit == was.is_lit { was.age + 1 } else { 1 }
+    }
+  }
+}
+
+test "every symbol, age and warning on the screen is true, at every turn of many games" {
+  set_time_limit(120s)
+  var rng = random.new(0), met = List<Text>()
   for seed in 0..12 {
     // Starting at an instrument puts her among the flows.
     usual = generated(seed)
-    (turns, burns) = wander(edit rng, Expedition { ..copy usual, start: usual.stations[0].cell })
-    longest = max(longest, turns)
-    all_burns += burns
+    met += wander(edit rng, Expedition { ..copy usual, start: usual.stations[0].cell })
   }
 
-  expect longest == 140 and all_burns >= 10
+  // These games have to go on meeting every case, or they'd pass without checking it.
+  expect met.count(name => name == "burn") >= 10
+  expect met.has("fall") and met.has("You're too hurt") and met.has("The fifth dawn")
+  for hour in ["by day", "by night"] {
+    expect met.has("heat beside her {hour}") and met.has("heat underfoot {hour}")
+  }
 }
