@@ -25,6 +25,7 @@ The spec is a short brief. These are the readings that were chosen.
 - A cell burns her if it has a flame at the start or the end of her turn, so she can't trade places with one. Heat counts the same cells, and says so if the flame is at her feet.
 - An injury doesn't stop her step, so an instrument can be snatched from a flame. A third injury loses the game, even at the exit.
 - A step into the lake or the wall takes no time.
+- Lit cells are pale and dark ones dim, so a remembered flame is dark on pale blue, and a live one is bright on deep blue. With 16 colors the two have one background, and differ by their ink and symbol.
 - A landmark (@, X or an instrument) is underlined if the map has a flame or a dam beneath it.
 - A key that comes again within a second does nothing where it might burn her, so that holding it can't carry her past a warning. That counts a press that only closed the briefing or a question, or that came while the window was too small.
 - A game in progress takes two presses of q to give up, in a window of any size, and r and n do nothing during it. A q that's held until it repeats counts as two, and Ctrl-C ends the program at once.

@@ -42,7 +42,21 @@ data Look { back: Paint, ink: Paint }
 
 fn Look.style(self) -> Style { Style { background: @back.color(), color: @ink.color() } }
 
+spec fn Paint.is_pale(self) -> Bool { 3 * @red + 6 * @green + @blue >= 1000 }
+
 fn look(ground: Ground, flame: Flame, is_lit: Bool) -> Look {
+  // Day is dark on pale, and night is pale on dark, so an old flame can't pass for a live one.
+  claim result.back.is_pale() == is_lit and result.ink.is_pale() == not is_lit
+
+  // Only a flame is blue, and only one that gutters leans to violet.
+  claim (result.back.blue >= result.back.green + 40) == (flame != :absent)
+  claim if flame != :absent {
+    (result.back.red > result.back.green) == (flame == :guttering)
+  }
+
+  // Only a dam is a full yellow.
+  claim (result.back.green >= result.back.blue + 60) == (flame == :absent and ground.crust >= 2)
+
   flame_look(flame, is_lit) else ground_look(ground, is_lit)
 }
 

@@ -68,3 +68,31 @@ test "an age of one digit leaves no gap in the ground" {
   draw(edit frame, 0, 0, route.challenge(1).game, :true_color)
   expect frame.runs()[grid.rows / 2].all(run => run.style.background != :usual)
 }
+
+// The style of the first `symbol` in these runs.
+fn style_of(runs: [Run], symbol: Str) -> Style {
+  runs.first_where(run => run.text.contains(symbol))?.style else panic("there's no {symbol}")
+}
+
+test "a live flame and a remembered one differ in any palette, and match the legend" {
+  palette: ColorSupport = each(:ansi16, :ansi256, :true_color)
+  crater = sketch(["55555"], [spurt(2, warmth: 99)])
+  stations = [Station { instrument: :camera, cell: 4 }]
+  var game = Game.new(Expedition { crater, start: 0, exit: 3, stations })
+  remembered = style_of(on_terminal(game, palette)[0], "◇")
+  for _ in 0..20 { game.act(:wait) }
+
+  live = style_of(on_terminal(game, palette)[0], "▲")
+  expect live.color != remembered.color
+
+  // Sixteen colors have too few blues to give each its own background.
+  if palette != :ansi16 { expect live.background != remembered.background }
+  if palette == :true_color {
+    expect live == style_of(legend(), "▲") and remembered == style_of(legend(), "▷")
+  }
+}
+
+test "the legend names each symbol" {
+  expect legend().map(run => run.text).join("").trim()
+    == "▲ flame   ▴ guttering   ▷ old flame   → downhill   ⇒ dam   Ω vent   ₁₂ age"
+}

@@ -3,7 +3,7 @@
 import colors { ColorSupport }
 import random { Rng }
 import extra/term_ui as ui
-import extra/tui { Frame, Style }
+import extra/tui { Color, Frame, Style }
 import ./app { App }
 import ./game { Expedition, Game }
 import ./model { Model, Place, history, place_of, steps }
@@ -11,7 +11,27 @@ import ./sketches { generated }
 import ./view
 
 // What a player reads in one cell of the map.
-data Reading { symbol: Char, age: Int, is_lit: Bool, is_underlined: Bool }
+data Reading { symbol: Char, age: Int, is_lit: Bool, is_underlined: Bool, shade: Shade }
+
+// What a player would call a cell's color.
+data Shade { hue: Hue, is_pale: Bool }
+type Hue = gray | faint_yellow | yellow | blue | violet
+
+fn shade_of(color: Color) -> Shade {
+  :rgb(r, g, b) = color else panic("the map has no color here")
+  (red, green, blue) = (Int(r), Int(g), Int(b))
+  hue: Hue = if blue >= green + 40 {
+    if red > green { :violet } else { :blue }
+  } else if green >= blue + 60 {
+    :yellow
+  } else if green >= blue + 10 {
+    :faint_yellow
+  } else {
+    :gray
+  }
+
+  Shade { hue, is_pale: 3 * red + 6 * green + blue >= 1000 }
+}
 
 data Screen { top_line: Text, map: Map<Place, Reading>, warning: Text, news: Text }
 
@@ -41,14 +61,25 @@ fn glyphs_by_place(frame: Frame, rock: [Place]) -> Map<Place, List<(Char, Style)
 }
 
 // With no colors, the lit cells are the ones in reverse video.
-fn read_cell(glyphs: [(Char, Style)]) -> Reading {
+fn read_cell(glyphs: [(Char, Style)], colored: [(Char, Style)]) -> Reading {
   var age = 0
   for (digit, _) in glyphs[1..] {
     if digit != ' ' { age = age * 10 + Int(digit) - Int('₀') }
   }
 
   (symbol, style) = glyphs[0]
-  Reading { symbol, age, is_lit: glyphs[1].1.reverse, is_underlined: style.underline }
+
+  // A landmark has its own color, so the cell's is behind the age.
+  background = colored[1].1.background
+  expect is_landmark(symbol) or colored[0].1.background == background
+  expect colored[0].1.underline == style.underline
+  Reading {
+    symbol,
+    age,
+    is_lit: glyphs[1].1.reverse,
+    is_underlined: style.underline,
+    shade: shade_of(background),
+  }
 }
 
 fn Player.read_screen(edit self, rock: [Place]) -> Screen {
@@ -56,8 +87,8 @@ fn Player.read_screen(edit self, rock: [Place]) -> Screen {
   lines = plain.text().lines().map(line => line.words().list().join(" "))
   expect colored.text().lines().map(line => line.words().list().join(" ")) == lines
 
-  glyphs = glyphs_by_place(plain, rock)
-  map = Map.of(rock, place => (place, read_cell(glyphs[place])))
+  (glyphs, in_color) = (glyphs_by_place(plain, rock), glyphs_by_place(colored, rock))
+  map = Map.of(rock, place => (place, read_cell(glyphs[place], in_color[place])))
   Screen { top_line: lines[0], map, warning: lines[20], news: lines[21] }
 }
 
@@ -67,7 +98,15 @@ fn is_landmark(symbol: Char) -> Bool { "@XSTGMC".char_list().has(symbol) }
 fn check_cell(models: [Model], time: Int, place: Place, seen: Reading) {
   ground = models[if seen.is_lit { time } else { time - seen.age }]
   fire = models[if seen.is_lit { time - seen.age } else { time }].molten.get(place)
-  is_dam = (ground.layers.get(place) else 0) >= 2
+  layers = ground.layers.get(place) else 0
+  is_dam = layers >= 2
+  hue: Hue = if fire is some(blobs) {
+    if blobs.any(moves => moves < 2) { :violet } else { :blue }
+  } else {
+    [Hue.gray, :faint_yellow, :yellow][min(layers, 2)]
+  }
+
+  expect seen.shade == Shade { hue, is_pale: seen.is_lit }
   if is_landmark(seen.symbol) {
     expect seen.is_underlined == (fire is not none or is_dam)
     return
