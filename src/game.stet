@@ -45,6 +45,7 @@ pub type Game {
   pub readonly report: Report = Report {},
 }
   claim @memory.is_up_to_date(@crater)
+  claim @injuries <= 3
 
 pub fn Heat.is_felt(self) -> Bool { @sides > 0 or @is_underfoot }
 
@@ -69,6 +70,13 @@ pub fn injury(now: Crater, next: Crater, from: Cell, to: Cell) -> Injury? {
 
 // Where an action takes her, or none if the lake or the crater's wall is in the way.
 pub fn destination(crater: Crater, from: Cell, action: Action) -> Cell? {
+  claim every to: Cell {
+    (result == to) == match action {
+      :walk(direction) => grid.is_step(from, direction, to) and crater.terrain[to] is :rock(_)
+      :wait => to == from
+    }
+  }
+
   match action {
     :walk(direction) => crater.rock_beside(from, direction)
     :wait => from
@@ -76,6 +84,9 @@ pub fn destination(crater: Crater, from: Cell, action: Action) -> Cell? {
 }
 
 pub fn Game.new(expedition: Expedition) -> Game {
+  claim result.position == expedition.start and result.exit == expedition.exit
+  claim result.stations == expedition.stations and result.injuries == 0
+
   var crater = expedition.crater, memory = Memory.new(crater)
   while crater.time < start_time {
     crater = crater.after_turn()
@@ -100,6 +111,13 @@ pub fn Game.turns_left(self) -> Int { deadline - @crater.time }
 
 // This is none while the game goes on.
 pub fn Game.outcome(self) -> Outcome? {
+  spec is_out = @stations.size == 0 and @position == @exit
+
+  // A third injury loses the game, even at the exit. Getting out on the last turn wins it.
+  claim (result == :too_hurt) == (@injuries >= 3)
+  claim (result == :escaped) == (@injuries < 3 and is_out)
+  claim (result == :out_of_time) == (@injuries < 3 and not is_out and @turns_left() <= 0)
+
   if @injuries >= max_injuries { return :too_hurt }
   if @stations.is_empty() and @position == @exit { return :escaped }
   if @turns_left() <= 0 { return :out_of_time }
@@ -138,15 +156,55 @@ pub fn Game.act(edit self, action: Action) {
   // The crater takes its one turn, whatever she does or sees.
   claim if is_turn { @crater == before.crater.after_turn() } else { @crater == before.crater }
 
+  // An action that takes no turn changes nothing, but to say that the way is blocked.
+  claim if before.outcome() is not none { self == before }
+  claim if before.outcome() is none and not is_turn {
+    self == Game { ..before, report: Report { is_blocked: true } }
+  }
+
+  // She ends up where the action leads, even if she's hurt there.
+  claim if is_turn {
+    destination(before.crater, before.position, action) == @position and not @report.is_blocked
+  }
+
+  claim @exit == before.exit
+
+  // She packs the instrument that's there, and no other.
+  claim if is_turn {
+    @stations == before.stations.filter(station => station.cell != @position)
+      and (@report.found is not none) == before.stations.any(station => station.cell == @position)
+  }
+
+  claim if is_turn and @report.found is some(instrument) {
+    before.stations.has(Station { instrument, cell: @position })
+  }
+
   // Her memory of what's hidden is never secretly updated.
   claim @memory.keeps_hidden(before.memory)
 
   // She's burned just when she meets a flame.
   claim if is_turn { (@report.injury == :burn) == before.meets_flame(action) }
 
+  // She falls just when she steps onto two or more layers of crust in the dark, and isn't burned.
+  claim if is_turn {
+    (@report.injury == :fall)
+      == (action is :walk(_)
+        and before.crater.crust[@position] >= 2
+        and not before.memory.is_lit(@position)
+        and not before.meets_flame(action))
+  }
+
+  // Each injury counts once, and none heals.
+  claim @injuries == before.injuries + if is_turn and @report.injury is not none { 1 } else { 0 }
+
   // She never ends up in a flame without having felt it before she acted.
   claim if before.heat() returns warning {
     if is_turn and @crater.is_aflame(@position) { warning.threatens(action) }
+  }
+
+  // Nor is she ever burned without it, even by a flame that then moves on.
+  claim if before.heat() returns warning {
+    if is_turn and @report.injury == :burn { warning.is_felt() and warning.threatens(action) }
   }
 
   // The only injury that comes with no heat is a fall on a dam in the dark.

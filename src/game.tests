@@ -104,3 +104,21 @@ test "one layer of crust is safe in the dark" {
   game.act(east)
   expect game.injuries == 0
 }
+
+test "a third injury loses the game, even as she reaches the exit with every instrument" {
+  var game = game_in(["55", "55"], [endless(at(0, 1), warmth: 0), endless(at(1, 1), warmth: 0)])
+  game.act(:walk(:south))
+  stays = each(0, 1)
+  game.wait(stays)
+  game.act(east)
+  expect game.position == game.exit and game.stations.is_empty() and game.injuries == 2 + stays
+  expect game.outcome() == if stays == 0 { Outcome.escaped } else { :too_hurt }
+}
+
+test "a burning dam in the dark is one injury, and not two" {
+  var game = game_in(["55"], [endless(1, warmth: 0)])
+  game.wait(20)
+  expect game.crater.is_dam(1) and not game.memory.is_lit(1) and game.injuries == 0
+  game.act(east)
+  expect game.report.injury == :burn and game.injuries == 1
+}

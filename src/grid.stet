@@ -22,7 +22,18 @@ pub fn cell_at(x: Int, y: Int) -> Cell? {
   if 0 <= x < columns and 0 <= y < rows { y * columns + x } else { none }
 }
 
+// Whether `to` is one step from `from` in this direction, with north at the top.
+pub spec fn is_step(from: Cell, direction: Direction, to: Cell) -> Bool {
+  match direction {
+    :north => to == from - columns
+    :east => to == from + 1 and to % columns != 0
+    :south => to == from + columns
+    :west => to == from - 1 and from % columns != 0
+  }
+}
+
 pub fn neighbor(cell: Cell, direction: Direction) -> Cell? {
+  claim every other: Cell { (result == other) == is_step(cell, direction, other) }
   claim if result is some(next) { distance(cell, next) == 1 }
 
   cell_at(column(cell) + direction.across, row(cell) + direction.down)
