@@ -23,6 +23,7 @@ pub data Station { instrument: Instrument, cell: Cell }
 
 // All that sets one game apart from another. `crater` is as it was when she began to watch.
 pub data Expedition { crater: Crater, start: Cell, exit: Cell, stations: List<Station> }
+  where crater.time == 0
 
 pub type Action = walk(Direction) | wait
 pub type Injury = burn | fall
@@ -44,8 +45,8 @@ pub type Game {
   pub readonly injuries: Size = 0,
   pub readonly report: Report = Report {},
 }
-  claim @memory.is_up_to_date(@crater)
-  claim @injuries <= 3
+  claim @memory.is_up_to_date(@crater) and @memory.is_dated()
+  claim @injuries <= 3 and start_time <= @crater.time <= deadline
 
 pub fn Heat.is_felt(self) -> Bool { @sides > 0 or @is_underfoot }
 
@@ -86,9 +87,12 @@ pub fn destination(crater: Crater, from: Cell, action: Action) -> Cell? {
 pub fn Game.new(expedition: Expedition) -> Game {
   claim result.position == expedition.start and result.exit == expedition.exit
   claim result.stations == expedition.stations and result.injuries == 0
+  claim result.turns_left() == 140
 
   var crater = expedition.crater, memory = Memory.new(crater)
   while crater.time < start_time {
+    invariant crater.time <= start_time and memory.is_up_to_date(crater) and memory.is_dated()
+
     crater = crater.after_turn()
     memory.look(crater)
   }
@@ -100,6 +104,16 @@ pub fn Game.new(expedition: Expedition) -> Game {
     exit: expedition.exit,
     stations: expedition.stations,
   }
+}
+
+// A cell's age is exactly the number of turns since its hidden half was last in sight.
+pub proof fn ages_are_exact(game: Game, cell: Cell) {
+  spec (now, age) = (game.memory.time, game.memory.age(cell))
+  claim 1 <= age <= if light.is_lit(cell, now) { 20 } else { 16 }
+  claim light.is_lit(cell, now - age) != light.is_lit(cell, now)
+  claim light.is_steady(cell, now - age + 1, now)
+
+  light.light_changes(cell, now)
 }
 
 // The lake and the vents never move, so they're on her map from the start.

@@ -17,6 +17,24 @@ fn turns_since_dawn(cell: Cell, time: Size) -> Int { (time - delay(cell)).floor_
 
 pub fn is_lit(cell: Cell, time: Size) -> Bool { turns_since_dawn(cell, time) < day_turns }
 
+// Whether this cell has the same light at every time from `first` to `last`.
+pub spec fn is_steady(cell: Cell, first: Int, last: Size) -> Bool {
+  every time: Size {
+    if first <= time <= last { is_lit(cell, time) == is_lit(cell, last) }
+  }
+}
+
+// No day lasts more than 20 turns, and no night more than 16.
+pub proof fn light_changes(cell: Cell, time: Size) {
+  require time >= 20
+
+  claim not is_steady(cell, time - if is_lit(cell, time) { 20 } else { 16 }, time)
+
+  // This is the last turn before the latest dawn or dusk.
+  spec then = time - 1 - turns_since_dawn(cell, time) + if is_lit(cell, time) { 0 } else { 20 }
+  prove is_lit(cell, then) != is_lit(cell, time)
+}
+
 // How many turns remain until this cell's next dusk or dawn.
 pub fn turns_to_change(cell: Cell, time: Size) -> Int {
   (if is_lit(cell, time) { day_turns } else { cycle_turns }) - turns_since_dawn(cell, time)

@@ -33,6 +33,21 @@ pub spec fn Memory.keeps_hidden(self, before: Memory) -> Bool {
   }
 }
 
+// When she saw what's now hidden here.
+spec fn Memory.hidden_time(self, cell: Cell) -> Size {
+  if light.is_lit(cell, @time) { @sightings[cell].flame_time } else { @sightings[cell].ground_time }
+}
+
+// Each hidden half dates from the last turn that showed it, or else from a survey at time 0.
+pub spec fn Memory.is_dated(self) -> Bool {
+  every cell in 0..cell_count {
+    then = @hidden_time(cell)
+    then <= @time
+      and light.is_steady(cell, then + 1, @time)
+      and (then == 0 or light.is_lit(cell, then) != light.is_lit(cell, @time))
+  }
+}
+
 // She begins with a survey of everything, which a day and a night of looking then replace.
 pub fn Memory.new(crater: Crater) -> Memory {
   claim result.is_up_to_date(crater)
