@@ -63,6 +63,17 @@ pub fn Crater.rock_beside(self, cell: Cell, direction: Direction) -> Cell? {
 // The way to the lowest neighbor, if one is lower. A tie goes to the first of north, east, south
 // and west.
 pub fn Crater.slope(self, cell: Cell) -> Direction? {
+  claim if result is some(way) {
+    every earlier: Direction {
+      if rank(earlier) < rank(way)
+          and grid.neighbor(cell, earlier) is some(passed)
+          and grid.neighbor(cell, way) is some(chosen)
+          and @terrain[passed] is :rock(_) {
+        @is_below(chosen, passed)
+      }
+    }
+  }
+
   var lowest = try @height(cell), way: Direction? = none
   for direction in Direction.all {
     if grid.neighbor(cell, direction) is some(next) and @height(next) is some(height) {
@@ -73,10 +84,19 @@ pub fn Crater.slope(self, cell: Cell) -> Direction? {
   way
 }
 
+spec fn rank(direction: Direction) -> Int {
+  match direction {
+    :north => 1
+    :east => 2
+    :south => 3
+    :west => 4
+  }
+}
+
 spec fn Crater.is_below(self, a: Cell, b: Cell) -> Bool {
   @terrain[a] is :rock(under_a)
     and @terrain[b] is :rock(under_b)
-    and under_a + @crust[a] * layer_height < under_b + @crust[b] * layer_height
+    and under_a + 3 * @crust[a] < under_b + 3 * @crust[b]
 }
 
 // Where sulfur in this cell goes at the next creep.
@@ -94,6 +114,18 @@ pub fn Crater.downhill(self, cell: Cell) -> Cell {
 }
 
 pub fn Crater.ground(self, cell: Cell) -> Ground? {
+  claim (result is not none) == (@terrain[cell] is :rock(_))
+  claim if result is some(seen) { seen.crust == @crust[cell] and seen.height == @height(cell) }
+
+  // The arrow that she sees points just where the sulfur goes.
+  claim if result is some(seen) {
+    if seen.slope is some(way) {
+      grid.is_step(cell, way, @downhill(cell))
+    } else {
+      @downhill(cell) == cell
+    }
+  }
+
   Ground { height: try @height(cell), crust: @crust[cell], slope: @slope(cell) }
 }
 
@@ -102,6 +134,9 @@ pub fn Crater.is_dam(self, cell: Cell) -> Bool { @ground(cell) is some(ground) a
 pub fn Crater.is_aflame(self, cell: Cell) -> Bool { @blobs.any(blob => blob.cell == cell) }
 
 pub fn Crater.flame(self, cell: Cell) -> Flame {
+  claim (result != :absent) == any blob in @blobs { blob.cell == cell }
+  claim (result == :guttering) == any blob in @blobs { blob.cell == cell and blob.warmth < 2 }
+
   if not @is_aflame(cell) { return :absent }
   is_cooling = @blobs.any(blob => blob.cell == cell and blob.warmth < guttering_warmth)
   if is_cooling { :guttering } else { :burning }
@@ -109,7 +144,7 @@ pub fn Crater.flame(self, cell: Cell) -> Flame {
 
 // The crater one turn later. All the blobs move at once, by the slopes from before the creep.
 pub fn Crater.after_turn(self) -> Crater {
-  spec is_creep = (@time + 1) % turns_per_creep == 0
+  spec is_creep = (@time + 1) % 2 == 0
   claim result.time == @time + 1 and result.terrain == @terrain and result.vents == @vents
   claim if not is_creep { result.blobs == @blobs and result.crust == @crust }
 

@@ -121,7 +121,11 @@ pub fn Game.is_lake(self, cell: Cell) -> Bool { @crater.terrain[cell] is :lake }
 
 pub fn Game.has_vent(self, cell: Cell) -> Bool { @crater.vents.any(vent => vent.cell == cell) }
 
-pub fn Game.turns_left(self) -> Int { deadline - @crater.time }
+pub fn Game.turns_left(self) -> Int {
+  claim result == 140 - (@memory.time - start_time)
+
+  deadline - @crater.time
+}
 
 // This is none while the game goes on.
 pub fn Game.outcome(self) -> Outcome? {

@@ -37,6 +37,17 @@ pub proof fn light_changes(cell: Cell, time: Size) {
 
 // How many turns remain until this cell's next dusk or dawn.
 pub fn turns_to_change(cell: Cell, time: Size) -> Int {
+  claim result >= 1 and every later: Size {
+    if time <= later <= time + result {
+      (is_lit(cell, later) == is_lit(cell, time)) == (later < time + result)
+    }
+  }
+
+  // A whole day is 20 turns, and a whole night 16.
+  claim if time > 0 and is_lit(cell, time - 1) != is_lit(cell, time) {
+    result == if is_lit(cell, time) { 20 } else { 16 }
+  }
+
   (if is_lit(cell, time) { day_turns } else { cycle_turns }) - turns_since_dawn(cell, time)
 }
 

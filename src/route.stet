@@ -82,6 +82,8 @@ fn wins_unhurt(start: Game, route: [Action]) -> Bool {
 pub fn challenge(seed: Int) -> Challenge {
   // The search only proposes. The route is played through the real rules before it's accepted.
   claim wins_unhurt(result.game, result.route)
+  claim 70 <= result.route.size and result.game.turns_left() == 140
+  claim not result.game.heat().is_felt()
 
   var rng = random.new(seed)
   loop {
