@@ -27,6 +27,19 @@ pub fn App.with_game(seed: Int, take game: Game) -> App { App { seed, game } }
 // Plays the action of a key that arrived at `now`. A key that's held stops working where it could
 // burn her, since a warning is no use without the time to read it.
 pub fn App.act(edit self, action: Action, now: Duration) {
+  spec is_repeat = old @last_press is some((last, then)) and last == action and now - then < 1s
+  claim @last_press == (action, now)
+
+  // A repeat never takes a turn that burns her.
+  claim if is_repeat and @game != old @game { @game.report.injury != :burn }
+
+  // Any other key is played, and so is a repeat that the heat doesn't threaten.
+  claim if not is_repeat or not (old @game).heat().threatens(action) {
+    Game.act(action: action) called
+  }
+
+  claim Game.act.calls.size <= 1
+
   is_held = @last_press is some((last, then)) and last == action and now - then < repeat_gap
   @last_press = (action, now)
   @has_flinched = is_held and @game.outcome() is none and @game.heat().threatens(action)
@@ -37,6 +50,8 @@ pub fn App.act(edit self, action: Action, now: Duration) {
 pub fn App.skip(edit self, action: Action, now: Duration) { @last_press = (action, now) }
 
 pub fn App.is_under_way(self) -> Bool {
+  claim result == (@game.outcome() is none and @game.turns_left() < 140)
+
   @game.outcome() is none and @game.memory.time > game.start_time
 }
 

@@ -46,6 +46,19 @@ pub fn show(edit app: App, palette: ColorSupport = :true_color) {
 }
 
 fn press(edit app: App, key: Key, fits: Bool) {
+  spec before = old app
+
+  // A game in progress ends only at a q that comes straight after another, whatever the window.
+  claim if key != :char('q') or (before.is_under_way() and before.mode != :quitting) {
+    ui.quit never called
+  }
+
+  claim if app.mode == :quitting { key == :char('q') }
+
+  // Only a key that walks or waits can change it, and only while the map and its warning are shown.
+  claim if before.is_under_way() and action_for(key) is none { app.game == before.game }
+  claim if not fits or before.mode != :playing { app.game == before.game }
+
   if action_for(key) is some(action) {
     is_in_play = fits and app.mode == :playing
     if is_in_play { app.act(action, ui.elapsed()) } else { app.skip(action, ui.elapsed()) }
