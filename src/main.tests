@@ -2,6 +2,7 @@
 import sockets { FakeSignals }
 import system { FakeEnv, FakeLog, FakeStdin, FakeStdout }
 import unix { FakeTerminal }
+import extra/tui
 
 with Env = FakeEnv { vars: Map(), arguments: ["--seed", "1"] },
   Log = FakeLog.new(),
@@ -35,4 +36,35 @@ test "the terminal is put back after SIGTERM" {
 test "it says so if there's no terminal" {
   Terminal.attached = false
   expect main() == 1 and Log.lines.any(line => line.contains("can't use the terminal"))
+}
+
+// What the terminal showed just before the program gave it back.
+fn last_screen() -> Text {
+  var pane = tui.Pane.new(u16(Terminal.columns), u16(Terminal.rows), 0)
+  _ = pane.push(Stdout.out.cut_bytes("\x1b[?1049l").0)
+  pane.frame(0).text()
+}
+
+test "on a terminal, a held key stops at the warning, which stays on the screen" {
+  run_as_written()
+  Env.arguments = ["--seed", "0"]
+  (Terminal.columns, Terminal.rows) = each((80, 24), (133, 51))
+  for i, key in "\r......dddswwwwdw".char_list() { Stdin.after(2s * (i + 1), "{key}") }
+
+  // That w was pressed at 34 s, and is held.
+  for repeat in 0..30 { Stdin.after(34.5s + 30ms * repeat, "w") }
+  Stdin.after(40s, "\x03")
+  expect main() == 130
+  screen = last_screen()
+  expect screen.contains("HEAT on") and screen.contains("You flinch")
+  expect screen.contains("124 turns left") and screen.contains("♥♥♥")
+}
+
+test "on a terminal that shrinks, one q only asks" {
+  run_as_written()
+  Stdin.after(1s, "\rd")
+  Terminal.after(2s, 60, 20)
+  Stdin.after(3s, "q")
+  Stdin.after(4s, "\x03")
+  expect main() == 130 and last_screen().contains("Press q again")
 }

@@ -1,5 +1,8 @@
 // A Session runs the view with no terminal.
+import ./crater { Vent }
+import ./game { Expedition, Game, Station }
 import ./route
+import ./sketches { sketch }
 
 type Player { app: App, session: ui.Session }
 
@@ -211,4 +214,16 @@ test "while the window is too small, no key closes the briefing or changes the c
   expect player.press(each("d", " ", "?", "n")).contains("Make the window at least 80 by 24")
   player.session.resize((80, 24))
   expect player.press("") == before
+}
+
+test "a held Space waits through heat at her side, and stops at heat underfoot" {
+  // The blob is poured at time 42, and reaches her at 46.
+  vent = Vent { cell: 0, warmth: 9, pours: 1, rests: 99, head_start: 79 }
+  stations = [Station { instrument: :camera, cell: 3 }]
+  game = Game.new(Expedition { crater: sketch(["98765"], [vent]), start: 2, exit: 4, stations })
+  var player = Player { app: App.with_game(0, game), session: ui.Session.new((80, 24)) }
+  _ = player.press("\r ")
+  text = player.keep_holding(" ", 500ms)
+  expect text.contains("HEAT UNDERFOOT") and text.contains("135 turns left")
+  expect player.app.game.injuries == 0
 }
