@@ -87,6 +87,15 @@ fn Player.read_screen(edit self, rock: [Place]) -> Screen {
   lines = plain.text().lines().map(line => line.words().list().join(" "))
   expect colored.text().lines().map(line => line.words().list().join(" ")) == lines
 
+  // A warning is a bar that stands out, with or without colors.
+  for frame in [plain, colored] {
+    for run in frame.runs()[20] {
+      if run.text.contains("HEAT") {
+        expect run.style.reverse and run.style.color != run.style.background
+      }
+    }
+  }
+
   (glyphs, in_color) = (glyphs_by_place(plain, rock), glyphs_by_place(colored, rock))
   map = Map.of(rock, place => (place, read_cell(glyphs[place], in_color[place])))
   Screen { top_line: lines[0], map, warning: lines[20], news: lines[21] }
@@ -154,7 +163,18 @@ fn check_trip(trip: Trip, screen: Screen) {
   turns = (180 - trip.time).with_noun("turn", "turns")
   expect " {screen.top_line}".ends_with(" {turns} left {kit} {hearts}")
   if trip.time < 180 {
-    expect screen.top_line.starts_with(if screen.map[trip.here].is_lit { "Day" } else { "Night" })
+    expect screen.top_line.starts_with(clock(trip.time, screen.map[trip.here]))
+  }
+}
+
+// The time of day, as it follows from the age in her own cell.
+fn clock(time: Int, here: Reading) -> Text {
+  since_dawn = here.age - 1 + if here.is_lit { 0 } else { 20 }
+  day = (time - since_dawn) / 36
+  if here.is_lit {
+    "Day {day} of 4 dusk here in {20 - since_dawn} "
+  } else {
+    "Night {day} of 4 dawn here in {36 - since_dawn} "
   }
 }
 

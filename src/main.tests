@@ -68,3 +68,12 @@ test "on a terminal that shrinks, one q only asks" {
   Stdin.after(4s, "\x03")
   expect main() == 130 and last_screen().contains("Press q again")
 }
+
+test "with no seed, it plays a random crater and shows its number" {
+  run_as_written()
+  Env.arguments = []
+  Random.below.answer_next(4321)
+  Stdin.after(1s, "\r")
+  Stdin.after(2s, "q")
+  expect main() == 0 and last_screen().contains("#4321")
+}

@@ -21,6 +21,8 @@ data State { cell: Cell, visited: Size, last: (Action, Size)? }
 
 // Returns a shortest route that wins with no injury, if there's one of at most `max_turns`.
 fn shortest_route(expedition: Expedition, max_turns: Int) -> List<Action>? {
+  claim if result is some(route) { route.size <= max_turns }
+
   var station_bits: [Size; cell_count] = [0; cell_count]
   for i, station in expedition.stations { station_bits[station.cell] |= 1 << i }
   all_visited = (1 << expedition.stations.size) - 1
@@ -30,6 +32,8 @@ fn shortest_route(expedition: Expedition, max_turns: Int) -> List<Action>? {
 
   var turns: List<List<State>> = [[State { cell: expedition.start, visited: 0, last: none }]]
   for turn in 0..max_turns {
+    invariant turns.size == turn + 1 and every state in turns[0] { state.last is none }
+
     next = now.after_turn()
     moves = List.filled_by(cell_count, cell => safe_moves(now, next, cell))
     var reached = List<State>(), is_reached = List.filled((all_visited + 1) * cell_count, false)
@@ -61,8 +65,15 @@ fn safe_moves(now: Crater, next: Crater, from: Cell) -> List<(Action, Cell)> {
 }
 
 fn trace_back(turns: [List<State>], goal: Size) -> List<Action> {
+  claim if turns.size > 0 and turns[0].all(state => state.last is none) { result.size < turns.size }
+
   var route = List<Action>(), index = goal
-  for _, states in reverse turns {
+  for turn, states in reverse turns {
+    invariant route.size <= turns.size - turn
+    invariant if turns.size > 0 and turns[0].all(state => state.last is none) {
+      route.size < turns.size
+    }
+
     if states[index].last is some((action, previous)) {
       route.push(action)
       index = previous
@@ -82,7 +93,7 @@ fn wins_unhurt(start: Game, route: [Action]) -> Bool {
 pub fn challenge(seed: Int) -> Challenge {
   // The search only proposes. The route is played through the real rules before it's accepted.
   claim wins_unhurt(result.game, result.route)
-  claim 70 <= result.route.size and result.game.turns_left() == 140
+  claim 70 <= result.route.size <= 100 and result.game.turns_left() == 140
   claim not result.game.heat().is_felt()
 
   var rng = random.new(seed)

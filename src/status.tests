@@ -19,3 +19,11 @@ test "an instrument can be snatched from a flame, at the cost of a heart" {
   expect plain(news(state)) == "Blue fire burns you! You pack the gas sampler. Now get out at X."
   expect plain(kit(state)).ends_with("♥♥♡")
 }
+
+test "at the exit too soon, she's told why she can't leave" {
+  stations = [Station { instrument: :camera, cell: 2 }]
+  var state = Game.new(Expedition { crater: sketch(["555"]), start: 0, exit: 1, stations })
+  expect plain(news(state)).starts_with("The flames are a memory.")
+  state.act(:walk(:east))
+  expect plain(news(state)) == "Fetch every instrument first."
+}

@@ -75,9 +75,17 @@ test "the top line has the time, the instruments and her health" {
 }
 
 test "the best route wins" {
-  (_, screen) = after_typing(keys_for(route.challenge(1).route))
+  best = route.challenge(1).route
+  (_, screen) = after_typing(keys_for(best))
   expect screen.contains("You're out with every instrument") and screen.contains("0 injuries")
   expect screen.contains("✓ ✓ ✓ ✓ ✓   ♥♥♥")
+    and screen.contains(", {140 - best.size} turns to spare")
+}
+
+test "the crater that she's given is the one whose route was checked" {
+  seed = each(0, 99_999, -1, Int.min_value())
+  var player = Player(seed)
+  expect player.app.game == route.challenge(seed).game and player.press("\r").contains("#{seed}")
 }
 
 test "she's told when the way is blocked, and when time has run out" {
