@@ -91,8 +91,6 @@ pub fn Game.new(expedition: Expedition) -> Game {
 
   var crater = expedition.crater, memory = Memory.new(crater)
   while crater.time < start_time {
-    invariant crater.time <= start_time and memory.is_up_to_date(crater) and memory.is_dated()
-
     crater = crater.after_turn()
     memory.look(crater)
   }

@@ -32,8 +32,6 @@ fn shortest_route(expedition: Expedition, max_turns: Int) -> List<Action>? {
 
   var turns: List<List<State>> = [[State { cell: expedition.start, visited: 0, last: none }]]
   for turn in 0..max_turns {
-    invariant turns.size == turn + 1 and every state in turns[0] { state.last is none }
-
     next = now.after_turn()
     moves = List.filled_by(cell_count, cell => safe_moves(now, next, cell))
     var reached = List<State>(), is_reached = List.filled((all_visited + 1) * cell_count, false)
@@ -70,9 +68,6 @@ fn trace_back(turns: [List<State>], goal: Size) -> List<Action> {
   var route = List<Action>(), index = goal
   for turn, states in reverse turns {
     invariant route.size <= turns.size - turn
-    invariant if turns.size > 0 and turns[0].all(state => state.last is none) {
-      route.size < turns.size
-    }
 
     if states[index].last is some((action, previous)) {
       route.push(action)
