@@ -18,7 +18,8 @@ The spec is a short brief. These are the readings that were chosen.
 ## Other rules
 - A day is 20 turns and a night 16. Dawn and dusk sweep from west to east, so each cell is lit or dark by itself. A game is 140 turns, and she can get out on the last one.
 - She has watched from the rim for a day and a night before she sets out, so every cell starts with a real memory.
-- The lake, the vents, the instruments and the exit never move, and are on her map in any light.
+- The lake, the vents, the instruments and the exit never move, and are on her map in any light, though a flame or a dam covers a vent's symbol.
+- A lit cell's arrow is true even where it points into the dark, so at dawn and dusk it can hint at the ground of a dark neighbor.
 - A tie between lowest neighbors goes to the first of north, east, south and west. Sulfur never enters the lake, and nor does she.
 - Each hardened blob adds a layer of crust, which raises the ground. One layer is safe, and two or more are a dam. She can stay on a dam in the dark, or step off it.
 - A flame gutters when any sulfur in its cell has fewer than two moves left.

@@ -8,18 +8,28 @@ A turn-based game for the terminal. Fetch five instruments from a sulfur crater,
 
 It needs a UTF-8 terminal of at least 80 by 24, and looks best with 256 colors or more. Arrows, WASD or HJKL walk, Space waits, ? shows the rules, and q quits. After a game, r plays the same crater again, and n a new one.
 
-Sulfur creeps one cell along the arrows every second turn, so by day you have to work out where last night's flames have got to. It hardens into dams, which turn later flows aside and trip you in the dark. Heat warns you of a flame one step away, but doesn't say on which side. Three injuries end the trip.
+Sulfur creeps one cell along the arrows every second turn, so by day you have to work out where last night's flames have got to. It hardens into dams, which turn later flows aside and trip you in the dark. Heat warns you of a flame one step away, but doesn't say on which side. To take the same step again in the heat, let go of its key for a second. Three injuries end the trip.
 
 ## What's proved
-- **Heat comes first.** You're burned only by meeting a flame, and you felt heat before that step or wait. There are no false alarms, and the number of hot sides is exact. The only injury without heat is a fall on a dam in the dark.
-- **Sulfur follows one set of rules.** At each creep, each warm blob moves to its lowest neighbor, if one is lower, and cools by a step, and each cold one hardens where it lies. None is lost, and none appears but at a vent. A turn does the same to the crater whatever you do or see.
-- **Memory is never secretly updated.** A turn leaves your memory of a lit cell's flame, and of a dark cell's ground, just as it was, along with the time that you saw it. The other half of each cell is taken afresh from the crater, with the present time.
+- **Heat comes first.** You're burned only by meeting a flame, and you felt heat before that step or wait. There are no false alarms, and the number of hot sides is exact. The only injury without heat is a fall on a dam in the dark. Putting the warning on the screen is only tested.
+- **Sulfur follows one set of rules.** Every second turn, each warm blob moves to its lowest neighbor, if one is lower, and cools by a step, and each cold one hardens where it lies and raises the ground. A tie goes to the first of north, east, south and west. None is lost, and none appears but at a vent. A turn does the same to the crater whatever you do or see. When a vent pours is only tested.
+- **What you see is true.** A lit cell's slope points just where its sulfur would go. A dark cell has a flame just when it has molten sulfur, and that gutters when any of it has fewer than two moves left. Each cell has 20 turns of day and 16 of night.
+- **Memory is never secretly updated.** A turn leaves your memory of a lit cell's flame, and of a dark cell's ground, just as it was, along with the time that you saw it. The other half of each cell is taken afresh from the crater, with the present time. That the memories you set out with are true is only tested.
+- **Ages are exact.** From the first turn on, a cell's age is the number of turns since its hidden half was last in sight. Drawing the digits is only tested.
+- **An action does just what it says.** A step takes you one cell that way if it's rock, even if you're hurt there, and you pack only the instrument that's there. You fall just when you step onto a dam in the dark and aren't burned. Each injury counts once, and none heals. A blocked step takes no time, and no action changes a game that's over.
+- **A game ends by its rules.** You start unhurt, in cool air, with 140 turns. A third injury loses, even at the exit. Otherwise you win just when you're at the exit with every instrument, even on the last turn.
+- **The colors have one meaning.** Rock and flames are dark on pale by day and pale on dark by night, so a remembered flame never has a live one's colors. Only a flame is blue or violet, and only a dam is full yellow. This is about the function that picks the colors. That each cell gets the right ones is only tested.
+- **A repeated key never burns you,** if the same action was noted last, less than a second before. That every press is noted, with its true time, is only tested. A keyboard that waits a second or more before it repeats isn't covered.
+- **One slip doesn't end a game.** The handler of keys quits a game in progress only at a q that follows another, whatever the window's size. No other key throws it away, and none plays a turn while the briefing, the question about quitting or a small window is in the way. Measuring the window and passing on the keys are only tested, and Ctrl-C always quits.
+
+The proofs cover calls that return. They don't rule out a crash, or a search for a crater that never ends.
 
 ## What's checked at run time
-Every crater can be crossed in time, with all the instruments and no injury. Before you're given one, a route is found and played through the real rules. That route is found by seeing everything, so it isn't promised that you can work it out from what you see.
+Every crater can be crossed in time, with all the instruments and no injury. Before you're given one, a route of 70 to 100 turns is found and played through the real rules. That route is found by seeing everything, so it isn't promised that you can work it out from what you see.
 
 ## What's only tested
-- That the screen tells the truth: the symbol and age in each cell, and the line about heat. These are compared with a separate model of the sulfur at every turn of a dozen games.
-- The pace of the creep, the height of a dam, when vents pour, when flames gutter, which way a tie between slopes goes, and the hours of day and night.
-- That a seed leads to a crater, and always the same one.
-- Falls, winning and losing, the keys, the colors, and putting the terminal back.
+- That the screen tells the truth. A dozen games are played by keys, and at every turn the player's own screen is compared with a separate model: the symbol, age and color of each cell of rock, the heat warning by day and by night, the clock, the instruments, the hearts and the ending.
+- That the map can be read with 256 colors, 16 or none.
+- How dawn and dusk sweep across the crater.
+- That a seed leads to a crater, always the same one, and that its route is a shortest one.
+- Which key does what, and putting the terminal back.
