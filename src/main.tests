@@ -60,6 +60,18 @@ test "on a terminal, a held key stops at the warning, which stays on the screen"
   expect screen.contains("124 turns left") and screen.contains("♥♥♥")
 }
 
+test "a held key stops at the warning, even if the terminal stalls" {
+  run_as_written()
+  Env.arguments = ["--seed", "0"]
+  for i, key in "\r......dddswwwwdw".char_list() { Stdin.after(2s * (i + 1), "{key}") }
+
+  // That w was pressed at 34 s, and is held. Its repeats pile up, and arrive together.
+  Stdin.after(35.5s, "w".repeat(30))
+  Stdin.after(40s, "\x03")
+  expect main() == 130
+  expect last_screen().contains("124 turns left") and last_screen().contains("♥♥♥")
+}
+
 test "on a terminal that shrinks, one q only asks" {
   run_as_written()
   Stdin.after(1s, "\rd")
