@@ -27,10 +27,10 @@ pub fn App.with_game(seed: Int, take game: Game) -> App { App { seed, game } }
 // Plays the action of a key that arrived at `now`. A key that's held stops working where it could
 // burn her, since a warning is no use without the time to read it.
 pub fn App.act(edit self, action: Action, now: Duration) {
-  spec is_repeat = old @last_press is some((last, then)) and last == action and now - then < 1s
+  spec is_repeat = old @last_press is some((last, _)) and last == action
   claim @last_press == (action, now)
 
-  // A repeat never takes a turn that burns her.
+  // A repeat never takes a turn that burns her, however late it comes.
   claim if is_repeat and @game != old @game { @game.report.injury != :burn }
 
   // Any other key is played, and so is a repeat that the heat doesn't threaten.

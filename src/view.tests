@@ -157,6 +157,14 @@ test "a held key stops at the heat, however long the keyboard takes to begin rep
   expect player.type_slowly("w").contains("Blue fire burns you!")
 }
 
+test "no timing of a held key's repeats can burn her" (pauses: List<u16>) {
+  var player = two_steps_from_a_flame()
+  _ = player.type_slowly("w")
+  warned = player.app.game
+  for pause in pauses { _ = player.press_after(Duration.from_ms(pause), "w") }
+  expect player.app.game == warned
+}
+
 test "a key that's tapped, and then held, stops at the heat too" {
   var player = two_steps_from_a_flame()
   _ = player.type_slowly("w")
