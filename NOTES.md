@@ -6,7 +6,7 @@ The spec is a short brief. These are the readings that were chosen.
 - **What does hidden ground cost her?** The spec gives no danger for the night. Here she can climb a dam that she sees, but falls on one in the dark.
 - **Is molten sulfur visible by day?** No. All molten sulfur burns, and daylight hides it with its flame. It shows only once it has hardened.
 - **Does heat say where the flame is?** No, only on how many sides, and whether it's at her feet. A direction would make last night's memory needless.
-- **How slowly may a held key repeat?** A terminal can't tell a held key from a new press, so any repeat within a second counts as held. A keyboard that's set to wait a second or more before it repeats can still carry her past a warning. A longer limit would make everyone pause longer to take the same step twice in the heat.
+- **Is Enter too much to ask for a second step the same way in the heat?** Nothing tells a held key from a new press, so every such repeat has to be confirmed. A time limit would spare a slow player the extra key, but a slow keyboard or a stalled terminal would then carry her into a flame.
 
 ## Rules that must always hold
 1. I'm never burned without having felt heat one step before.
@@ -28,7 +28,7 @@ The spec is a short brief. These are the readings that were chosen.
 - A step into the lake or the wall takes no time.
 - Lit cells are pale and dark ones dim, so a remembered flame is dark on pale blue, and a live one is bright on deep blue. With 16 colors the two have one background, and differ by their ink and symbol.
 - A landmark (@, X or an instrument) is underlined if the map has a flame or a dam beneath it.
-- A key that comes again within a second does nothing where it might burn her, so that holding it can't carry her past a warning. That counts a press that only closed the briefing or a question, or that came while the window was too small.
+- Where the same step or wait again might burn her, she flinches, so that holding a key can't carry her past a warning. Enter then plays it, if it's the next key. It's a repeat even after a press that only closed the briefing or a question, or that came while the window was too small.
 - A game in progress takes two presses of q to give up, in a window of any size, and r and n do nothing during it. A q that's held until it repeats counts as two, and Ctrl-C ends the program at once.
 - In a window under 80 by 24 the game waits, and only q works, along with any key to take it back.
 - She never starts in the heat, and a crater's best route takes 70 to 100 turns.

@@ -8,7 +8,7 @@ A turn-based game for the terminal. Fetch five instruments from a sulfur crater,
 
 It needs a UTF-8 terminal of at least 80 by 24, and looks best with 256 colors or more. Arrows, WASD or HJKL walk, Space waits, ? shows the rules, and q quits. After a game, r plays the same crater again, and n a new one.
 
-Sulfur creeps one cell along the arrows every second turn, so by day you have to work out where last night's flames have got to. It hardens into dams, which turn later flows aside and trip you in the dark. Heat warns you of a flame one step away, but doesn't say on which side. To take the same step again in the heat, let go of its key for a second. Three injuries end the trip.
+Sulfur creeps one cell along the arrows every second turn, so by day you have to work out where last night's flames have got to. It hardens into dams, which turn later flows aside and trip you in the dark. Heat warns you of a flame one step away, but doesn't say on which side. If you repeat a key where that might burn you, you flinch, and Enter takes the step anyway. Three injuries end the trip.
 
 ## What's proved
 - **Heat comes first.** You're burned only by meeting a flame, and you felt heat before that step or wait. There are no false alarms, and the number of hot sides is exact. The only injury without heat is a fall on a dam in the dark. Putting the warning on the screen is only tested.
@@ -19,7 +19,7 @@ Sulfur creeps one cell along the arrows every second turn, so by day you have to
 - **An action does just what it says.** A step takes you one cell that way if it's rock, even if you're hurt there, and you pack only the instrument that's there. You fall just when you step onto a dam in the dark and aren't burned. Each injury counts once, and none heals. A blocked step takes no time, and no action changes a game that's over.
 - **A game ends by its rules.** You start unhurt, in cool air, with 140 turns. A third injury loses, even at the exit. Otherwise you win just when you're at the exit with every instrument, even on the last turn.
 - **The colors have one meaning.** Rock and flames are dark on pale by day and pale on dark by night, so a remembered flame never has a live one's colors. Only a flame is blue or violet, and only a dam is full yellow. This is about the function that picks the colors. That each cell gets the right ones is only tested.
-- **A repeated key never burns you,** if the same action was noted last, less than a second before. That every press is noted, with its true time, is only tested. A keyboard that waits a second or more before it repeats isn't covered.
+- **A repeated key never burns you.** A key that repeats the last step or wait takes no turn that burns you, however long after it comes. Enter takes that turn anyway, but only as the very next key. Any other step is played at once, even if you typed it before the warning was drawn.
 - **One slip doesn't end a game.** The handler of keys quits a game in progress only at a q that follows another, whatever the window's size. No other key throws it away, and none plays a turn while the briefing, the question about quitting or a small window is in the way. Measuring the window and passing on the keys are only tested, and Ctrl-C always quits.
 
 The proofs cover calls that return. They don't rule out a crash, or a search for a crater that never ends.

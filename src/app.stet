@@ -2,10 +2,6 @@
 import ./game { Action, Game }
 import ./route
 
-// A terminal doesn't say that a key is held. It just repeats the key, faster than this. The first
-// repeat takes 250 to 660 ms on most keyboards, and nothing tells it from a new press.
-const repeat_gap = 1s
-
 // A game in progress is only given up at a second q, since that key is beside W and A.
 pub type Mode = briefing | playing | quitting
 
@@ -13,8 +9,8 @@ pub type App {
   pub readonly seed: Int,
   pub readonly game: Game,
   pub mode: Mode = :briefing,
-  pub readonly has_flinched: Bool = false,
-  last_press: (Action, Duration)? = none,
+  pub readonly last_action: Action? = none,  // of the latest key that had one, played or not
+  pub readonly flinch: Action? = none,  // what the latest key would have done, but for the heat
 }
 
 // A random seed is short, so that it's easy to pass on.
@@ -24,11 +20,12 @@ pub fn App.new(seed: Int) -> App { App.with_game(seed, route.challenge(seed).gam
 
 pub fn App.with_game(seed: Int, take game: Game) -> App { App { seed, game } }
 
-// Plays the action of a key that arrived at `now`. A key that's held stops working where it could
-// burn her, since a warning is no use without the time to read it.
-pub fn App.act(edit self, action: Action, now: Duration) {
-  spec is_repeat = old @last_press is some((last, _)) and last == action
-  claim @last_press == (action, now)
+// Plays a key's action, unless it's a repeat that could burn her. A terminal doesn't say that a key
+// is held, and timing can't tell either, since keyboards differ and terminals stall. So she
+// flinches from every such repeat, and it takes another key to `insist`.
+pub fn App.act(edit self, action: Action) {
+  spec is_repeat = old @last_action == action
+  claim @last_action == action and (@flinch is none or @flinch == action)
 
   // A repeat never takes a turn that burns her, however late it comes.
   claim if is_repeat and @game != old @game { @game.report.injury != :burn }
@@ -40,14 +37,33 @@ pub fn App.act(edit self, action: Action, now: Duration) {
 
   claim Game.act.calls.size <= 1
 
-  is_held = @last_press is some((last, then)) and last == action and now - then < repeat_gap
-  @last_press = (action, now)
-  @has_flinched = is_held and @game.outcome() is none and @game.heat().threatens(action)
-  if not @has_flinched { @game.act(action) }
+  may_be_held = @last_action == action
+  @last_action = action
+  if may_be_held and @game.outcome() is none and @game.heat().threatens(action) {
+    @flinch = action
+  } else {
+    @flinch = none
+    @game.act(action)
+  }
 }
 
-// Notes a key that arrived while the map wasn't in play, since it may still be held once it is.
-pub fn App.skip(edit self, action: Action, now: Duration) { @last_press = (action, now) }
+// Plays the action that she has just flinched from, if there is one.
+pub fn App.insist(edit self) {
+  claim @flinch is none
+  claim if old @flinch is some(action) {
+    Game.act(action: action) called
+  } else {
+    @game == old @game
+  }
+
+  if @flinch.take() is some(action) { @game.act(action) }
+}
+
+// Notes a key that wasn't played, since it may still be held once the map is in play.
+pub fn App.skip(edit self, action: Action?) {
+  @last_action = action else @last_action
+  @flinch = none
+}
 
 pub fn App.is_under_way(self) -> Bool {
   claim result == (@game.outcome() is none and @game.turns_left() < 140)

@@ -37,12 +37,6 @@ data Screen { top_line: Text, map: Map<Place, Reading>, warning: Text, news: Tex
 
 type Player { app: App, session: ui.Session }
 
-// Types a key after a pause, so that it isn't taken to be held.
-fn Player.press(edit self, key: Str) {
-  @session.advance(1s)
-  @session.send_keys(key)
-}
-
 fn Player.render(edit self, palette: ColorSupport) -> Frame {
   edit state = @app
   @session.render((edit provider) => with ui.View = edit provider {
@@ -206,8 +200,8 @@ fn wander(edit rng: Rng, expedition: Expedition) -> List<Text> {
     session: ui.Session.new((80, 24)),
   }
 
-  player.press("\r")
-  var screen = player.read_screen(rock), met = List<Text>()
+  player.session.send_keys("\r")
+  var screen = player.read_screen(rock), met = List<Text>(), last_choice: Int? = none
   loop {
     check_trip(trip, screen)
     for place, seen in screen.map { check_cell(models, trip.time, place, seen) }
@@ -240,7 +234,12 @@ fn wander(edit rng: Rng, expedition: Expedition) -> List<Text> {
       met.push(if falls { "fall" } else { "burn" })
     }
 
-    player.press(["w", "d", "s", "a", " "][choice])
+    // She has to insist on a repeat that the heat warns against.
+    is_risky = if to == here { is_hot[4] } else { is_hot[..4].has(true) }
+    player.session.send_keys(["w", "d", "s", "a", " "][choice])
+    if is_risky and last_choice == choice { player.session.send_keys("\r") }
+    last_choice = choice
+
     before = replace(edit screen, player.read_screen(rock))
     expect screen.news.contains("burns you") == is_burned
     expect screen.news.contains("You fall") == falls

@@ -55,13 +55,32 @@ fn press(edit app: App, key: Key, fits: Bool) {
 
   claim if app.mode == :quitting { key == :char('q') }
 
-  // Only a key that walks or waits can change it, and only while the map and its warning are shown.
-  claim if before.is_under_way() and action_for(key) is none { app.game == before.game }
+  // Only a key that walks or waits can change it, or Enter after a flinch, and only while the map
+  // and its warning are shown.
+  spec insists = key == :enter and before.flinch is not none
+  claim if before.is_under_way() and action_for(key) is none and not insists {
+    app.game == before.game
+  }
+
   claim if not fits or before.mode != :playing { app.game == before.game }
 
-  if action_for(key) is some(action) {
-    is_in_play = fits and app.mode == :playing
-    if is_in_play { app.act(action, ui.elapsed()) } else { app.skip(action, ui.elapsed()) }
+  // A key that's held never burns her. Nor can a held Enter insist, since a flinch lasts one key.
+  claim if action_for(key) is some(action) {
+    app.last_action == action
+      and if before.last_action == action and app.game != before.game {
+        app.game.report.injury != :burn
+      }
+  }
+
+  claim app.flinch is none or app.flinch == action_for(key)
+
+  is_in_play = fits and app.mode == :playing
+  if is_in_play and action_for(key) is some(action) {
+    app.act(action)
+  } else if is_in_play and key == :enter {
+    app.insist()
+  } else {
+    app.skip(action_for(key))
   }
 
   if key == :char('q') {
@@ -105,8 +124,8 @@ fn screen(app: App, palette: ColorSupport) -> Frame {
 fn key_help(app: App) -> List<Run> {
   if app.mode == :quitting { return status.warning(quit_question) }
 
-  if app.has_flinched {
-    return status.warning("You flinch from the heat. Let go of that key for a second.")
+  if app.flinch is not none {
+    return status.warning("You flinch from the heat. Press Enter to do it anyway.")
   }
 
   walk = if app.game.outcome() is none { "arrows walk   Space waits   " } else { "" }

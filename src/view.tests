@@ -54,15 +54,15 @@ test "Space and the period wait, and other keys take no turn" {
   expect app.game.position == 9 * grid.columns and app.game.turns_left() == 138
 }
 
-// The keys that play these actions.
+// The keys that play these actions. Each is followed by Enter, in case she flinches.
 fn keys_for(actions: [Action]) -> Text {
   actions
     .map(action => match action {
-      :walk(:north) => "w"
-      :walk(:east) => "d"
-      :walk(:south) => "s"
-      :walk(:west) => "a"
-      :wait => " "
+      :walk(:north) => "w\r"
+      :walk(:east) => "d\r"
+      :walk(:south) => "s\r"
+      :walk(:west) => "a\r"
+      :wait => " \r"
     })
     .join("")
 }
@@ -126,7 +126,7 @@ test "after a game, r plays the same crater and n another" {
   expect next.game == App.new(7).game and text.contains("#7")
 }
 
-test "a held key stops at the heat, and works again after a pause" {
+test "a held key stops at the heat, and Enter takes one more step" {
   var player = Player(), text = player.press("\r")
   for _ in 0..50 {
     player.session.advance(30ms)
@@ -135,8 +135,9 @@ test "a held key stops at the heat, and works again after a pause" {
 
   expect text.contains("HEAT on") and text.contains("You flinch") and player.app.game.injuries == 0
   stopped_at = player.app.game.position
-  player.session.advance(1s)
-  expect not player.press("d").contains("You flinch") and player.app.game.position == stopped_at + 1
+  expect text.contains("Press Enter to do it anyway.")
+  expect not player.press(each("\r", "\r\r\r")).contains("You flinch")
+  expect player.app.game.position == stopped_at + 1
 }
 
 // She's in cool air, and one step north is heat. A second step north is into a flame.
@@ -154,7 +155,7 @@ test "a held key stops at the heat, however long the keyboard takes to begin rep
   expect player.app.game == warned and text.contains("HEAT on") and text.contains("You flinch")
 
   // The flame was really there, and she may still choose to walk into it.
-  expect player.type_slowly("w").contains("Blue fire burns you!")
+  expect player.press("\r").contains("Blue fire burns you!")
 }
 
 test "no timing of a held key's repeats can burn her" (pauses: List<u16>) {
@@ -192,6 +193,15 @@ test "a key that's held while the window grows doesn't go on into the heat" {
   player.session.resize((80, 24))
   _ = player.press("")
   _ = player.keep_holding("w", 500ms)
+  expect player.app.game == warned
+}
+
+test "Enter insists only straight after a flinch, so holding it to close a page is safe" {
+  var player = two_steps_from_a_flame()
+  _ = player.press("w")
+  warned = player.app.game
+  _ = player.press(each("", "w?", "wq", "wz"))
+  _ = player.keep_holding("\r", 500ms)
   expect player.app.game == warned
 }
 
