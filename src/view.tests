@@ -117,6 +117,13 @@ test "one slip of a finger doesn't end a game" {
   expect player.session.has_quit()
 }
 
+test "a finger that lands on q, and stays there, doesn't end a game" {
+  var player = Player()
+  _ = player.press("\rdq")
+  _ = player.keep_holding("q", 500ms)
+  expect not player.session.has_quit()
+}
+
 test "after a game, r plays the same crater and n another" {
   over = ".".repeat(140)
   expect after_typing("{over}r").0.game == App.new(1).game
