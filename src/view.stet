@@ -55,6 +55,9 @@ fn press(edit app: App, key: Key, fits: Bool) {
 
   claim if app.mode == :quitting { key == :char('q') }
 
+  // No key both asks and answers, so holding one can't end a game.
+  claim if before.is_under_way() and key == :char('q') { ui.quit never called }
+
   // Only a key that walks or waits can change it, or Enter after a flinch, and only while the map
   // and its warning are shown.
   spec insists = key == :enter and before.flinch is not none

@@ -124,6 +124,16 @@ test "a finger that lands on q, and stays there, doesn't end a game" {
   expect not player.session.has_quit()
 }
 
+test "no one key ends a game in progress when it's held, on any page and in any window" {
+  started = after_typing(each("d", "d?")).0
+  size = each((80, 24), (60, 20))
+  for code in 32..127 {
+    var player = Player { app: started, session: ui.Session.new(size) }
+    _ = player.press("{Char(u8(code))}".repeat(4))
+    expect not player.session.has_quit() and player.app.is_under_way()
+  }
+}
+
 test "after a game, r plays the same crater and n another" {
   over = ".".repeat(140)
   expect after_typing("{over}r").0.game == App.new(1).game
