@@ -20,7 +20,7 @@ Sulfur creeps one cell along the arrows every second turn, so by day you have to
 - **A game ends by its rules.** You start unhurt, in cool air, with 140 turns. A third injury loses, even at the exit. Otherwise you win just when you're at the exit with every instrument, even on the last turn.
 - **The colors have one meaning.** Rock and flames are dark on pale by day and pale on dark by night, so a remembered flame never has a live one's colors. Only a flame is blue or violet, and only a dam is full yellow. This is about the function that picks the colors. That each cell gets the right ones is only tested.
 - **A repeated key never burns you.** A key that repeats the last step or wait takes no turn that burns you, however long after it comes. Enter takes that turn anyway, but only as the very next key. Any other step is played at once, even if you typed it before the warning was drawn.
-- **One slip doesn't end a game.** The handler of keys quits a game in progress only at a q that follows another, whatever the window's size. No other key throws it away, and none plays a turn while the briefing, the question about quitting or a small window is in the way. Measuring the window and passing on the keys are only tested, and Ctrl-C always quits.
+- **One slip doesn't end a game.** The handler of keys quits a game in progress only at a y straight after a q, whatever the window's size. No other key throws it away, and none plays a turn while the briefing, the question about quitting or a small window is in the way. Measuring the window and passing on the keys are only tested, and Ctrl-C always quits.
 
 The proofs cover calls that return. They don't rule out a crash, or a search for a crater that never ends.
 

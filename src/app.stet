@@ -2,7 +2,7 @@
 import ./game { Action, Game }
 import ./route
 
-// A game in progress is only given up at a second q, since that key is beside W and A.
+// Giving up a game in progress has to be confirmed, since q is beside W and A.
 pub type Mode = briefing | playing | quitting
 
 pub type App {

@@ -78,7 +78,7 @@ test "on a terminal that shrinks, one q only asks" {
   Terminal.after(2s, 60, 20)
   Stdin.after(3s, "q")
   Stdin.after(4s, "\x03")
-  expect main() == 130 and last_screen().contains("Press q again")
+  expect main() == 130 and last_screen().contains("Give up this game?")
 }
 
 test "with no seed, it plays a random crater and shows its number" {

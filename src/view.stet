@@ -12,7 +12,7 @@ import ./status
 const screen_columns = 80
 const screen_rows = 24
 
-const quit_question = "Press q again to give up this game, or any other key to go on."
+const quit_question = "Give up this game? Press y to quit, or Space to go on."
 
 table action_for(key: Key) -> Action? {
   :up or :char('w') or :char('k')    => :walk(:north)
@@ -48,15 +48,13 @@ pub fn show(edit app: App, palette: ColorSupport = :true_color) {
 fn press(edit app: App, key: Key, fits: Bool) {
   spec before = old app
 
-  // A game in progress ends only at a q that comes straight after another, whatever the window.
-  claim if key != :char('q') or (before.is_under_way() and before.mode != :quitting) {
+  // A game in progress ends only at a y that comes straight after a q, whatever the window. So no
+  // key both asks and answers, and holding one can't end a game.
+  claim if before.is_under_way() and (key != :char('y') or before.mode != :quitting) {
     ui.quit never called
   }
 
   claim if app.mode == :quitting { key == :char('q') }
-
-  // No key both asks and answers, so holding one can't end a game.
-  claim if before.is_under_way() and key == :char('q') { ui.quit never called }
 
   // Only a key that walks or waits can change it, or Enter after a flinch, and only while the map
   // and its warning are shown.
@@ -87,9 +85,11 @@ fn press(edit app: App, key: Key, fits: Bool) {
   }
 
   if key == :char('q') {
-    if app.mode == :quitting or not app.is_under_way() { ui.quit() } else { app.mode = :quitting }
+    if app.is_under_way() { app.mode = :quitting } else { ui.quit() }
     return
   }
+
+  if key == :char('y') and app.mode == :quitting { ui.quit() }
 
   // Any other key only closes the question about quitting, or a briefing that could be read.
   match app.mode {

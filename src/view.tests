@@ -111,9 +111,9 @@ test "the briefing comes first and at ?, and the key that closes it takes no tur
 
 test "one slip of a finger doesn't end a game" {
   var player = Player()
-  expect player.press("\rdrnq").contains("Press q again")
+  expect player.press("\rdrnq").contains("Give up this game?")
   expect player.press("d").contains("139 turns left") and not player.session.has_quit()
-  _ = player.press("qq")
+  _ = player.press("qy")
   expect player.session.has_quit()
 }
 
@@ -230,14 +230,15 @@ test "another key works at once in the heat, so she can back away" {
   expect player.app.game.position == cool_cell
 }
 
-test "a game in progress takes two presses of q in a row, in a window of any size" {
+test "a game in progress takes a q and then a y, in a window of any size" {
   var player = Player()
   _ = player.press("\rd" + each("", "?"))
   player.session.resize(each((80, 24), (60, 20), (79, 24), (80, 23)))
-  expect player.press("q").contains("Press q again") and not player.session.has_quit()
-  expect not player.press("d").contains("Press q again")
-  expect player.press("q").contains("Press q again") and not player.session.has_quit()
-  _ = player.press("q")
+  expect player.press("q").contains("Give up this game?") and not player.session.has_quit()
+  expect not player.press(each("d", " ")).contains("Give up this game?")
+  _ = player.press("y")
+  expect player.press("q").contains("Give up this game?") and not player.session.has_quit()
+  _ = player.press("y")
   expect player.session.has_quit() and player.app.game.turns_left() == 139
 }
 

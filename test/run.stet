@@ -33,7 +33,7 @@ fn main() {
   wait_for(terminal, edit screen, "140 turns left")
   terminal.add(" ".bytes)
   wait_for(terminal, edit screen, "139 turns left")
-  terminal.add("qq".bytes)
+  terminal.add("qy".bytes)
 
   // Read to the end, since it can't end while the terminal's buffer is full.
   while tasks.limit_waits(10s, () => terminal.next()) is not none {}
