@@ -63,6 +63,16 @@ test "with no colors, day is told from night, and an instrument in a flame is un
   expect night.filter(run => run.style.underline).map(run => run.text) == ["C"]
 }
 
+test "by day, a dam shows even where she remembers a flame" {
+  palette: ColorSupport = each(:no_color, :ansi16, :true_color)
+  var game = route.challenge(1).game
+  for _ in 0..17 { game.act(:wait) }
+
+  seen = game.memory.sightings[at(7, 7)]
+  expect game.memory.is_lit(at(7, 7)) and seen.flame != :absent and (seen.ground?.crust else 0) >= 2
+  expect on_terminal(game, palette)[7].any(run => run.text == "▷" and run.style.underline)
+}
+
 test "an age of one digit leaves no gap in the ground" {
   var frame = Frame.new((width, grid.rows))
   draw(edit frame, 0, 0, route.challenge(1).game, :true_color)
