@@ -115,6 +115,9 @@ fn check_cell(models: [Model], time: Int, place: Place, seen: Reading) {
     return
   }
 
+  // Whatever else is in the cell, she can tell whether it's a dam.
+  expect ("⇑⇒⇓⇐#".char_list().has(seen.symbol) or seen.is_underlined) == is_dam
+
   by_slope = if fire is some(blobs) {
     if seen.is_lit { "△▷▽◁◇" } else if blobs.any(moves => moves < 2) { "▴▴▴▴▴" } else { "▲▲▲▲▲" }
   } else if is_dam {
