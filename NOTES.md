@@ -27,7 +27,7 @@ The spec is a short brief. These are the readings that were chosen.
 - An injury doesn't stop her step, so an instrument can be snatched from a flame. A third injury loses the game, even at the exit.
 - A step into the lake or the wall takes no time.
 - Lit cells are pale and dark ones dim, so a remembered flame is dark on pale blue, and a live one is bright on deep blue. With 16 colors the two have one background, and differ by their ink and symbol.
-- A landmark (@, X or an instrument) is underlined if the map has a flame or a dam beneath it.
+- A landmark (@, X or an instrument) is underlined if the map has a flame or a dam beneath it. A flame, live or remembered, is underlined if the map has a dam beneath it.
 - Where the same step or wait again might burn her, she flinches, so that holding a key can't carry her past a warning. Enter then plays it, if it's the next key. It's a repeat even after a press that only closed the briefing or a question, or that came while the window was too small.
 - A game in progress takes q and then y to give up, in a window of any size, and r and n do nothing during it. Another q leaves the question up, and any other plain key takes it back. Ctrl-C doesn't ask.
 - In a window under 80 by 24 the game waits, and only q and the answer to its question work.

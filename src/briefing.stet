@@ -18,6 +18,7 @@ const rules = """
   DAMS grow where it gutters (▴) and hardens, and turn later flows aside. You
   can climb a dam (⇑ ⇒ ⇓ ⇐ #) in the light. Step on one in the dark, and you
   fall. Watch where flames gutter at night: your memory won't show new dams.
+  An underlined flame covers a dam, and an underlined letter a dam or a flame.
 
   HEAT always warns you one step before a flame. It tells you how many sides
   are hot, but not which. Work that out from the slopes, or go back.
@@ -36,5 +37,5 @@ pub fn draw(edit frame: Frame) {
     if heading.size > 2 { frame.put(2, 2 + i, heading, Style { bold: true }) }
   }
 
-  frame.put(2, frame.rows - 2, " Press any key to go to the crater. ", Style { reverse: true })
+  frame.put(2, frame.rows - 1, " Press any key to go to the crater. ", Style { reverse: true })
 }

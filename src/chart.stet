@@ -148,7 +148,9 @@ fn draw_rock(
     stands_out = (palette is :no_color | :plain) and not is_lit
     frame.put(x, y, mark, Style { ..style, underline, reverse: stands_out })
   } else {
-    frame.put(x, y, symbol(game, cell, ground, flame), symbol_style)
+    // So is a flame that covers a dam.
+    underline = flame != :absent and ground.is_dam()
+    frame.put(x, y, symbol(game, cell, ground, flame), Style { ..symbol_style, underline })
   }
 
   frame.put(x + 1, y, age_text(game.memory.age(cell)).pad_end(cell_width - 1), age_style)
