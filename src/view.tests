@@ -260,6 +260,13 @@ test "while the window is too small, no key closes the briefing or changes the c
   expect player.press("") == before
 }
 
+test "the warning doesn't send her onto a dam in the dark" {
+  var player = Player(0)
+  text = player.press("\r" + "dsd.ddsasswdwddsds".char_list().map(key => "{key}\r").join(""))
+  expect text.contains("HEAT UNDERFOOT") and player.press("w").contains("You fall on a dam")
+  expect not text.contains("any direction")
+}
+
 test "a held Space waits through heat at her side, and stops at heat underfoot" {
   // The blob is poured at time 42, and reaches her at 46.
   vent = Vent { cell: 0, warmth: 9, pours: 1, rests: 99, head_start: 79 }
