@@ -11,6 +11,11 @@ test "the line says how many sides are hot, and whether it's safe to stay" {
   expect both.starts_with("HEAT UNDERFOOT, and on 2 sides.")
 }
 
+test "heat knows nothing of dams, so its line only says what will burn her" {
+  line = plain(heat_line(Heat { sides: each(0..=4), is_underfoot: each(false, true) }))
+  for sentence in line.split_text(". ").list()[1..] { expect sentence.contains("burn you") }
+}
+
 test "an instrument can be snatched from a flame, at the cost of a heart" {
   crater = sketch(["555"], [spurt(1, warmth: 99)])
   stations = [Station { instrument: :gas_sampler, cell: 1 }]
