@@ -57,7 +57,7 @@ pub fn heat_line(heat: Heat) -> List<Run> {
   text = if not heat.is_underfoot {
     " HEAT on {sides}. A step that way will burn you. "
   } else if heat.sides == 0 {
-    " HEAT UNDERFOOT. Step away, in any direction! "
+    " HEAT UNDERFOOT. Staying will burn you, but no step will. "
   } else {
     " HEAT UNDERFOOT, and on {sides}. Staying will burn you. "
   }
