@@ -7,6 +7,11 @@ The spec is a short brief. These are the readings that were chosen.
 - **Is molten sulfur visible by day?** No. All molten sulfur burns, and daylight hides it with its flame. It shows only once it has hardened.
 - **Does heat say where the flame is?** No, only on how many sides, and whether it's at her feet. A direction would make last night's memory needless.
 - **Is Enter too much to ask for a second step the same way in the heat?** Nothing tells a held key from a new press, so every such repeat has to be confirmed. A time limit would spare a slow player the extra key, but a slow keyboard or a stalled terminal would then carry her into a flame.
+- **Should a different key wait for the warning too?** It's played at once, so that she can back away. But keys that arrive together are drawn as one frame, so a player who types ahead can be burned before the warning is ever shown.
+- **Should a held key stop at a dam that she remembers?** It stops only for heat. In the dark it can walk her over three dams, and lose the game.
+- **Should the slope show under a vent or a landmark?** A cell has room for one symbol, so it doesn't, and a flow has to be traced through those cells by the shading. Nor does a landmark's underline say whether it covers a flame or a dam.
+- **May a lit cell's arrow hint at the dark?** It's true even where it points at a dark neighbor, so at dawn and dusk it can give away new crust there, about once a game. That bends rule 4, but the alternative is an arrow that's wrong.
+- **Should the screen say which turns the sulfur creeps on?** It doesn't, so a flame of odd age may be one arrow further on than the advice says. It has just crept whenever the number of turns left is even.
 
 ## Rules that must always hold
 1. I'm never burned without having felt heat one step before.
@@ -19,16 +24,16 @@ The spec is a short brief. These are the readings that were chosen.
 - A day is 20 turns and a night 16. Dawn and dusk sweep from west to east, so each cell is lit or dark by itself. A game is 140 turns, and she can get out on the last one.
 - She has watched from the rim for a day and a night before she sets out, so every cell starts with a real memory.
 - The lake, the vents, the instruments and the exit never move, and are on her map in any light, though a flame or a dam covers a vent's symbol.
-- A lit cell's arrow is true even where it points into the dark, so at dawn and dusk it can hint at the ground of a dark neighbor.
 - A tie between lowest neighbors goes to the first of north, east, south and west. Sulfur never enters the lake, and nor does she.
 - Each hardened blob adds a layer of crust, which raises the ground. One layer is safe, and two or more are a dam. She can stay on a dam in the dark, or step off it.
 - A flame gutters when any sulfur in its cell has fewer than two moves left.
 - A cell burns her if it has a flame at the start or the end of her turn, so she can't trade places with one. Heat counts the same cells, and says so if the flame is at her feet.
 - An injury doesn't stop her step, so an instrument can be snatched from a flame. A third injury loses the game, even at the exit.
 - A step into the lake or the wall takes no time.
-- Lit cells are pale and dark ones dim, so a remembered flame is dark on pale blue, and a live one is bright on deep blue. With 16 colors the two have one background, and differ by their ink and symbol.
+- Lit cells are pale and dark ones dim, so a remembered flame is dark on pale blue, and a live one is bright on deep blue. With 16 colors the two have one background, and differ by their ink and symbol, and so do thin crust by day and a dam by night.
 - A landmark (@, X or an instrument) is underlined if the map has a flame or a dam beneath it. A flame, live or remembered, is underlined if the map has a dam beneath it.
 - Where the same step or wait again might burn her, she flinches, so that holding a key can't carry her past a warning. Enter then plays it, if it's the next key. It's a repeat even after a press that only closed the briefing or a question, or that came while the window was too small.
 - A game in progress takes q and then y to give up, in a window of any size, and r and n do nothing during it. Another q leaves the question up, and any other plain key takes it back. Ctrl-C doesn't ask.
+- Capital letters give no command, so WASD, HJKL and q do nothing under Caps Lock. An arrow with Shift, Alt or Ctrl is ignored.
 - In a window under 80 by 24 the game waits, and only q and the answer to its question work.
 - She never starts in the heat, and a crater's best route takes 70 to 100 turns.

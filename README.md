@@ -18,9 +18,9 @@ Sulfur creeps one cell along the arrows every second turn, so by day you have to
 - **Ages are exact.** From the first turn on, a cell's age is the number of turns since its hidden half was last in sight. Drawing the digits is only tested.
 - **An action does just what it says.** A step takes you one cell that way if it's rock, even if you're hurt there, and you pack only the instrument that's there. You fall just when you step onto a dam in the dark and aren't burned. Each injury counts once, and none heals. A blocked step takes no time, and no action changes a game that's over.
 - **A game ends by its rules.** You start unhurt, in cool air, with 140 turns. A third injury loses, even at the exit. Otherwise you win just when you're at the exit with every instrument, even on the last turn.
-- **The colors have one meaning.** Rock and flames are dark on pale by day and pale on dark by night, so a remembered flame never has a live one's colors. Only a flame is blue or violet, and only a dam is full yellow. This is about the function that picks the colors. That each cell gets the right ones is only tested.
-- **A repeated key never burns you.** A key that repeats the last step or wait takes no turn that burns you, however long after it comes. Enter takes that turn anyway, but only as the very next key. Any other step is played at once, even if you typed it before the warning was drawn.
-- **One slip doesn't end a game.** The handler of keys quits a game in progress only at a y straight after a q, whatever the window's size. No other key throws it away, and none plays a turn while the briefing, the question about quitting or a small window is in the way. Measuring the window and passing on the keys are only tested, and Ctrl-C always quits.
+- **The colors have one meaning.** Rock and flames are dark on pale by day and pale on dark by night, so a remembered flame never has a live one's colors. Only a flame is blue or violet, and only a dam is full yellow. This is about the function that picks the colors, and a terminal with only 16 merges some of them. That each cell gets the right ones is only tested.
+- **A repeated key never burns you.** A key that repeats the last step or wait takes no turn that burns you, however long after it comes. Enter can take that turn anyway, but only as the very next key. This doesn't cover a fall, or a different step that you typed before the warning was drawn.
+- **One slip doesn't end a game.** The handler of keys quits a game in progress only at a y straight after a q, whatever the window's size. Only a step, a wait or Enter after a flinch changes the game, and never while the briefing, the question about quitting or a small window is in the way. Measuring the window and passing on the keys are only tested, and Ctrl-C always quits.
 
 The proofs cover calls that return. They don't rule out a crash, or a search for a crater that never ends.
 
@@ -28,7 +28,7 @@ The proofs cover calls that return. They don't rule out a crash, or a search for
 Every crater can be crossed in time, with all the instruments and no injury. Before you're given one, a route of 70 to 100 turns is found and played through the real rules. That route is found by seeing everything, so it isn't promised that you can work it out from what you see.
 
 ## What's only tested
-- That the screen tells the truth. A dozen games are played by keys, and at every turn the player's own screen is compared with a separate model: the symbol, age and color of each cell of rock, the heat warning by day and by night, the clock, the instruments, the hearts and the ending.
+- That the screen tells the truth. A dozen games are played by keys, and at every turn the player's own screen is compared with a separate model: the symbol, age and color of each cell of rock, the underline over a covered dam, the heat warning by day and by night, the clock, the instruments, the hearts and the ending.
 - That the map can be read with 256 colors, 16 or none.
 - How dawn and dusk sweep across the crater.
 - That a seed leads to a crater, always the same one, and that its route is a shortest one.
