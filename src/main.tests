@@ -89,3 +89,33 @@ test "with no seed, it plays a random crater and shows its number" {
   Stdin.after(2s, "q")
   expect main() == 0 and last_screen().contains("#4321")
 }
+
+fn one_at_a_time(keys: Str) -> List<Text> { keys.char_list().map(key => "{key}") }
+
+// Closes the briefing, and sends a burst of keys every half second. Returns the last screen.
+fn screen_after(seed: Int, bursts: [Text]) -> Text {
+  run_as_written()
+  Env.arguments = ["--seed", "{seed}"]
+  Stdin.after(500ms, "\r")
+  for i, burst in bursts { Stdin.after(500ms * (i + 2), burst) }
+  Stdin.after(500ms * (bursts.size + 2), "\x03")
+  expect main() == 130
+  last_screen()
+}
+
+test "keys that arrive together can't burn her before the warning is drawn" {
+  screen = screen_after(0, one_at_a_time("dsss") + [each("ds", "ds\r")])
+  expect screen.contains("135 turns left") and screen.contains("♥♥♥")
+  expect screen.contains("HEAT on 1 side") and screen.contains("You flinch")
+}
+
+test "once the warning is drawn, Enter takes the step that came too soon" {
+  screen = screen_after(0, one_at_a_time("dsss") + [each("ds", "ds\r"), "\r"])
+  expect screen.contains("Blue fire burns you!")
+  expect screen.contains("134 turns left") and screen.contains("♥♥♡")
+}
+
+test "after a look at the warning, a first press needs no Enter" {
+  screen = screen_after(0, one_at_a_time("dsssds"))
+  expect screen.contains("Blue fire burns you!") and screen.contains("134 turns left")
+}
