@@ -2,7 +2,7 @@
 import ./crater { Vent }
 import ./game { Expedition, Game, Station }
 import ./route
-import ./sketches { sketch }
+import ./sketches { at, sketch, spurt }
 
 type Player { app: App, session: ui.Session }
 
@@ -277,4 +277,60 @@ test "a held Space waits through heat at her side, and stops at heat underfoot" 
   text = player.keep_holding(" ", 500ms)
   expect text.contains("HEAT UNDERFOOT") and text.contains("135 turns left")
   expect player.app.game.injuries == 0
+}
+
+table Tap | key: Str {
+  east    | "d"
+  west    | "a"
+  north   | "w"
+  south   | "s"
+  wait    | " "
+  enter   | "\r"
+  help    | "?"
+  quit    | "q"
+}
+
+table Window | size: (Int, Int) {
+  usual      | (80, 24)
+  wide       | (100, 24)
+  tall       | (80, 30)
+  small      | (60, 20)
+}
+
+// Keys that arrive together, after a pause.
+data Burst { pause_ms: u8, window: Window, taps: List<Tap> }
+
+// She's in cool air in the middle of a square, with a flame in each corner. The game is under way.
+fn among_flames() -> Player {
+  vents = [at(0, 0), at(2, 0), at(0, 2), at(2, 2)].map(cell => spurt(cell, warmth: 200))
+  crater = sketch(["555~55", "555", "555"], vents)
+  stations = [Station { instrument: :camera, cell: 4 }]
+  game = Game.new(Expedition { crater, start: at(1, 1), exit: 5, stations })
+  var player = Player { app: App.with_game(0, game), session: ui.Session.new((80, 24)) }
+  expect player.press("\r ").contains("Cool air")
+  player
+}
+
+test "however keys arrive, she's burned only in a turn whose warning was drawn" (
+  bursts: List<Burst>,
+) {
+  var player = among_flames(), warned_turns = Set<Int>(), burned_turns = Set<Int>()
+  for burst in bursts {
+    player.session.resize(burst.window.size)
+    player.session.advance(Duration.from_ms(burst.pause_ms))
+    player.session.send_keys(burst.taps.map(tap => tap.key).join(""))
+
+    // The view runs after every key, but only its last pass is drawn.
+    edit state = player.app
+    frame = player.session.render((edit provider) => with ui.View = edit provider {
+      show(edit state)
+      if state.game.report.injury == :burn { burned_turns.add(state.game.turns_left() + 1) }
+    })
+
+    expect warned_turns.has_all(burned_turns)
+    if state.game.outcome() is not none { return }
+    if frame.text().contains("HEAT on") or frame.text().contains("HEAT UNDERFOOT") {
+      warned_turns.add(state.game.turns_left())
+    }
+  }
 }
