@@ -11,6 +11,9 @@ pub type App {
   pub mode: Mode = :briefing,
   pub readonly last_action: Action? = none,  // of the latest key that had one, played or not
   pub readonly flinch: Action? = none,  // what the latest key would have done, but for the heat
+  pub sent_time: Size? = none,  // of the latest turn whose map has gone to the terminal
+  pub shown_time: Size? = none,  // of the latest that has then been there for a moment
+  pub readonly restarts: Size = 0,
 }
 
 // A random seed is short, so that it's easy to pass on.
@@ -20,18 +23,25 @@ pub fn App.new(seed: Int) -> App { App.with_game(seed, route.challenge(seed).gam
 
 pub fn App.with_game(seed: Int, take game: Game) -> App { App { seed, game } }
 
-// Plays a key's action, unless it's a repeat that could burn her. A terminal doesn't say that a key
-// is held, and timing can't tell either, since keyboards differ and terminals stall. So she
-// flinches from every such repeat, and it takes another key to `insist`.
+// Whether the screen has shown the present turn, with any warning of heat.
+pub fn App.is_shown(self) -> Bool { @shown_time == @game.memory.time }
+
+// Plays a key's action, unless the heat threatens it and she may not have meant it: the key came
+// before the warning was shown, or it's a repeat. A terminal doesn't say that a key is held, and
+// timing can't tell either, since keyboards differ and terminals stall. So she flinches from every
+// such repeat, and it takes another key to `insist`.
 pub fn App.act(edit self, action: Action) {
-  spec is_repeat = old @last_action == action
+  spec before = old self
+  spec is_repeat = before.last_action == action
   claim @last_action == action and (@flinch is none or @flinch == action)
 
-  // A repeat never takes a turn that burns her, however late it comes.
-  claim if is_repeat and @game != old @game { @game.report.injury != :burn }
+  // Neither takes a turn that burns her, however late a repeat comes.
+  claim if (is_repeat or not before.is_shown()) and @game != before.game {
+    @game.report.injury != :burn
+  }
 
-  // Any other key is played, and so is a repeat that the heat doesn't threaten.
-  claim if not is_repeat or not (old @game).heat().threatens(action) {
+  // Any other key is played, and so is every key that the heat doesn't threaten.
+  claim if (not is_repeat and before.is_shown()) or not before.game.heat().threatens(action) {
     Game.act(action: action) called
   }
 
@@ -39,7 +49,7 @@ pub fn App.act(edit self, action: Action) {
 
   may_be_held = @last_action == action
   @last_action = action
-  if may_be_held and @game.outcome() is none and @game.heat().threatens(action) {
+  if (may_be_held or not @is_shown()) and @is_too_hot(action) {
     @flinch = action
   } else {
     @flinch = none
@@ -47,16 +57,26 @@ pub fn App.act(edit self, action: Action) {
   }
 }
 
-// Plays the action that she has just flinched from, if there is one.
+// Plays the action that she has just flinched from, if there is one. She goes on flinching from
+// the heat until its warning has been shown.
 pub fn App.insist(edit self) {
-  claim @flinch is none
-  claim if old @flinch is some(action) {
-    Game.act(action: action) called
-  } else {
-    @game == old @game
+  spec before = old self
+  claim if before.flinch is some(action)
+      and (before.is_shown() or not before.game.heat().threatens(action)) {
+    @flinch is none and Game.act(action: action) called
   }
 
-  if @flinch.take() is some(action) { @game.act(action) }
+  claim if before.flinch is none { self == before }
+  claim if not before.is_shown() and @game != before.game { @game.report.injury != :burn }
+
+  action = @flinch else return
+  if not @is_shown() and @is_too_hot(action) { return }
+  @flinch = none
+  @game.act(action)
+}
+
+fn App.is_too_hot(self, action: Action) -> Bool {
+  @game.outcome() is none and @game.heat().threatens(action)
 }
 
 // Notes a key that wasn't played, since it may still be held once the map is in play.
@@ -73,5 +93,7 @@ pub fn App.is_under_way(self) -> Bool {
 
 // Starts again with no briefing. This is refused while it would throw a game away.
 pub fn App.restart(edit self, seed: Int) {
-  if not @is_under_way() { self = App { ..App.new(seed), mode: :playing } }
+  if not @is_under_way() {
+    self = App { ..App.new(seed), mode: :playing, restarts: @restarts + 1 }
+  }
 }

@@ -76,8 +76,14 @@ fn read_cell(glyphs: [(Char, Style)], colored: [(Char, Style)]) -> Reading {
   }
 }
 
+// She takes her time over it, so its timers run out.
 fn Player.read_screen(edit self, rock: [Place]) -> Screen {
   (plain, colored) = (@render(:no_color), @render(:true_color))
+  while @session.next_timeout() is some(step) {
+    @session.advance(step)
+    _ = @render(:no_color)
+  }
+
   lines = plain.text().lines().map(line => line.words().list().join(" "))
   expect colored.text().lines().map(line => line.words().list().join(" ")) == lines
 

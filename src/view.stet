@@ -12,6 +12,9 @@ import ./status
 const screen_columns = 80
 const screen_rows = 24
 
+// A terminal doesn't say what it has drawn, so a frame counts as shown this long after it's sent.
+const time_to_show = 50ms
+
 const quit_question = "Give up this game? Press y to quit, or Space to go on."
 
 table action_for(key: Key) -> Action? {
@@ -23,7 +26,7 @@ table action_for(key: Key) -> Action? {
   else                               => none
 }
 
-// This runs again after every key, so it changes the state only in `press`.
+// This runs again after every key, so it changes the state only in `press` and at timers.
 pub fn show(edit app: App, palette: ColorSupport = :true_color) {
   ui.with_size((columns, rows) => {
     // She mustn't walk while the warning of heat is off the screen.
@@ -34,6 +37,8 @@ pub fn show(edit app: App, palette: ColorSupport = :true_color) {
       true
     })
 
+    if fits and app.mode != :briefing { note_when_shown(edit app) }
+
     if fits {
       ui.canvas((edit frame) => {
         (left, top) = ((columns - screen_columns) / 2, (rows - screen_rows) / 2)
@@ -43,6 +48,15 @@ pub fn show(edit app: App, palette: ColorSupport = :true_color) {
       ui.text(notice_when_small(app))
     }
   })
+}
+
+// Keys that arrive together are drawn as one frame, and a timer fires only after that frame. But it
+// counts from when the keys were read, however long they took, so the pause has a timer of its own.
+fn note_when_shown(edit app: App) {
+  time = app.game.memory.time
+  turn = "{time} of game {app.restarts}"
+  if ui.after("sent {turn}", 1ms) { app.sent_time = time }
+  if app.sent_time == time and ui.after("shown {turn}", time_to_show) { app.shown_time = time }
 }
 
 fn press(edit app: App, key: Key, fits: Bool) {
@@ -65,7 +79,14 @@ fn press(edit app: App, key: Key, fits: Bool) {
 
   claim if not fits or before.mode != :playing { app.game == before.game }
 
-  // A key that's held never burns her. Nor can a held Enter insist, since a flinch lasts one key.
+  // No key burns her until the turn has been shown, and no key counts as showing it.
+  claim if app.game.injuries > before.game.injuries and app.game.report.injury == :burn {
+    before.shown_time == before.game.memory.time
+  }
+
+  claim app.shown_time is none or app.shown_time == before.shown_time
+
+  // A key that's held never burns her.
   claim if action_for(key) is some(action) {
     app.last_action == action
       and if before.last_action == action and app.game != before.game {
@@ -73,7 +94,13 @@ fn press(edit app: App, key: Key, fits: Bool) {
       }
   }
 
-  claim app.flinch is none or app.flinch == action_for(key)
+  // Nor can a held Enter insist twice, since a flinch lasts one key, unless Enter came too soon.
+  claim app.flinch is none
+    or app.flinch == action_for(key)
+    or (insists
+      and not before.is_shown()
+      and app.flinch == before.flinch
+      and app.game == before.game)
 
   is_in_play = fits and app.mode == :playing
   if is_in_play and action_for(key) is some(action) {

@@ -17,8 +17,20 @@ fn Player.press(edit self, keys: Str) -> Text {
   @session.render((edit provider) => with ui.View = edit provider { show(edit state) }).text()
 }
 
+// Lets time pass, and runs the view whenever a timer is due, as a terminal's loop does.
+fn Player.pause(edit self, time: Duration) {
+  var left = time
+  while @session.next_timeout() is some(step) and step <= left {
+    @session.advance(step)
+    _ = @press("")
+    left -= step
+  }
+
+  @session.advance(left)
+}
+
 fn Player.press_after(edit self, pause: Duration, keys: Str) -> Text {
-  @session.advance(pause)
+  @pause(pause)
   @press(keys)
 }
 
@@ -222,11 +234,11 @@ test "Enter insists only straight after a flinch, so holding it to close a page 
   expect player.app.game == warned
 }
 
-test "another key works at once in the heat, so she can back away" {
+test "another key works within a tenth of a second in the heat, so she can back away" {
   var player = two_steps_from_a_flame()
   cool_cell = player.app.game.position
   _ = player.type_slowly("w")
-  expect not player.press_after(30ms, "s").contains("You flinch")
+  expect not player.press_after(100ms, "s").contains("You flinch")
   expect player.app.game.position == cool_cell
 }
 
@@ -262,7 +274,7 @@ test "while the window is too small, no key closes the briefing or changes the c
 
 test "the warning doesn't send her onto a dam in the dark" {
   var player = Player(0)
-  text = player.press("\r" + "dsd.ddsasswdwddsds".char_list().map(key => "{key}\r").join(""))
+  text = player.type_slowly("\r" + "dsd.ddsasswdwddsds".char_list().map(key => "{key}\r").join(""))
   expect text.contains("HEAT UNDERFOOT") and player.press("w").contains("You fall on a dam")
   expect not text.contains("any direction")
 }
@@ -311,13 +323,42 @@ fn among_flames() -> Player {
   player
 }
 
+test "steps and waits that nothing threatens can be typed ahead" {
+  var player = among_flames()
+  expect player.press(" d  ").contains("HEAT on 2 sides") and player.app.game.turns_left() == 135
+}
+
+test "time that passes with the warning off the screen doesn't count as showing it" {
+  var player = among_flames()
+  if each(true, false) {
+    _ = player.press("d?")
+    _ = player.press_after(1s, "z")
+  } else {
+    _ = player.press("d")
+    player.session.resize((60, 20))
+    _ = player.press("")
+    player.pause(1s)
+    player.session.resize((80, 24))
+  }
+
+  expect player.press("w\r").contains("You flinch") and player.app.game.injuries == 0
+  expect player.press_after(100ms, "\r").contains("Blue fire burns you!")
+}
+
+test "nor does the time that it took to play the keys before it" {
+  var player = among_flames()
+  _ = player.press("d")
+  player.session.advance(400ms)
+  expect player.press("w").contains("You flinch") and player.app.game.injuries == 0
+}
+
 test "however keys arrive, she's burned only in a turn whose warning was drawn" (
   bursts: List<Burst>,
 ) {
   var player = among_flames(), warned_turns = Set<Int>(), burned_turns = Set<Int>()
   for burst in bursts {
     player.session.resize(burst.window.size)
-    player.session.advance(Duration.from_ms(burst.pause_ms))
+    player.pause(Duration.from_ms(burst.pause_ms))
     player.session.send_keys(burst.taps.map(tap => tap.key).join(""))
 
     // The view runs after every key, but only its last pass is drawn.
