@@ -119,3 +119,35 @@ test "after a look at the warning, a first press needs no Enter" {
   screen = screen_after(0, one_at_a_time("dsssds"))
   expect screen.contains("Blue fire burns you!") and screen.contains("134 turns left")
 }
+
+// On crater 0, these keys leave her west of three dams in a row, as dusk comes.
+const toward_dams = "dddddssaaaaa"
+
+test "a held key stops short of each dam on her map, and Enter goes on" {
+  held = one_at_a_time(toward_dams + "d".repeat(20))
+  (more, turns, hearts, stops) =
+    each(("", 122, "♥♥♥", true), ("\r", 121, "♥♥♡", false), ("\rd", 121, "♥♥♡", true))
+  screen = screen_after(0, held + one_at_a_time(more))
+  expect screen.contains("{turns} turns left") and screen.contains(hearts)
+  expect screen.contains("You stop short of a dam. Press Enter to go on anyway.") == stops
+}
+
+test "a first press doesn't stop at a dam" {
+  screen = screen_after(0, one_at_a_time(toward_dams + "dddddd d"))
+  expect screen.contains("You fall")
+    and screen.contains("120 turns left")
+    and screen.contains("♥♥♡")
+}
+
+test "a repeat doesn't stop at a dam that she hasn't seen" {
+  screen = screen_after(0, one_at_a_time("dddddddddddsss.aaaa"))
+  expect screen.contains("You fall")
+    and screen.contains("121 turns left")
+    and screen.contains("♥♥♡")
+}
+
+test "nor at one that's lit" {
+  screen = screen_after(1, one_at_a_time("dddddsdd"))
+  expect screen.contains("132 turns left") and screen.contains("♥♥♥")
+  expect not screen.contains("You stop short")
+}
