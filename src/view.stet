@@ -94,6 +94,14 @@ fn press(edit app: App, key: Key, fits: Bool) {
       }
   }
 
+  // Nor does it make her fall where her map had a dam.
+  claim if action_for(key) is some(action)
+      and before.last_action == action
+      and app.game != before.game
+      and before.game.memory.sightings[app.game.position].ground is some(mapped) {
+    mapped.crust < 2 or app.game.report.injury != :fall
+  }
+
   // Nor can a held Enter insist twice, since a flinch lasts one key, unless Enter came too soon.
   claim app.flinch is none
     or app.flinch == action_for(key)
