@@ -7,7 +7,6 @@ The spec is a short brief. These are the readings that were chosen.
 - **Is molten sulfur visible by day?** No. All molten sulfur burns, and daylight hides it with its flame. It shows only once it has hardened.
 - **Does heat say where the flame is?** No, only on how many sides, and whether it's at her feet. A direction would make last night's memory needless.
 - **Is Enter too much to ask for a second step the same way in the heat?** Nothing tells a held key from a new press, so every such repeat has to be confirmed. A time limit would spare a slow player the extra key, but a slow keyboard or a stalled terminal would then carry her into a flame.
-- **Should a held key stop at a dam that she remembers?** It stops only for heat. In the dark it can walk her over three dams, and lose the game.
 - **Should the slope show under a vent or a landmark?** A cell has room for one symbol, so it doesn't, and a flow has to be traced through those cells by the shading. Nor does a landmark's underline say whether it covers a flame or a dam.
 - **May a lit cell's arrow hint at the dark?** It's true even where it points at a dark neighbor, so at dawn and dusk it can give away new crust there, about once a game. That bends rule 4, but the alternative is an arrow that's wrong.
 - **Should the screen say which turns the sulfur creeps on?** It doesn't, so a flame of odd age may be one arrow further on than the advice says. It has just crept whenever the number of turns left is even.
@@ -19,6 +18,8 @@ The spec is a short brief. These are the readings that were chosen.
 4. Daylight never shows me where the flames are now, and darkness never shows me the ground as it is now.
 5. Every crater that I'm given can be crossed in time, with all the instruments and without an injury.
 6. However fast I type, I'm never burned unless that turn's heat warning was drawn first.
+7. A held key never makes me fall on a dam that's on my map.
+8. Whether she stops depends on nothing that I couldn't see, remember or feel.
 
 ## Other rules
 - A day is 20 turns and a night 16. Dawn and dusk sweep from west to east, so each cell is lit or dark by itself. A game is 140 turns, and she can get out on the last one.
@@ -33,6 +34,7 @@ The spec is a short brief. These are the readings that were chosen.
 - Lit cells are pale and dark ones dim, so a remembered flame is dark on pale blue, and a live one is bright on deep blue. With 16 colors the two have one background, and differ by their ink and symbol, and so do thin crust by day and a dam by night.
 - A landmark (@, X or an instrument) is underlined if the map has a flame or a dam beneath it. A flame, live or remembered, is underlined if the map has a dam beneath it.
 - Where the same step or wait again might burn her, she flinches, so that holding a key can't carry her past a warning. Enter then plays it, if it's the next key. It's a repeat even after a press that only closed the briefing or a question, or that came while the window was too small.
+- A repeated step onto a dark cell where her map has a dam, even under a flame or a letter, stops in the same way, with "You stop short of a dam." If the heat threatens too, its line shows instead. A first press, a lit dam and a dam that she hasn't seen don't stop her.
 - Until a turn's map has been shown, she flinches from any step or wait that the heat threatens, and Enter leaves her flinching. So an Enter that comes too soon, and is held, takes that one step once the warning is up. Time under the briefing or in a small window doesn't count as showing. What the heat doesn't threaten can be typed ahead.
 - A game in progress takes q and then y to give up, in a window of any size, and r and n do nothing during it. Another q leaves the question up, and any other plain key takes it back. Ctrl-C doesn't ask.
 - Capital letters give no command, so WASD, HJKL and q do nothing under Caps Lock. An arrow with Shift, Alt or Ctrl is ignored.

@@ -8,7 +8,7 @@ A turn-based game for the terminal. Fetch five instruments from a sulfur crater,
 
 It needs a UTF-8 terminal of at least 80 by 24, and looks best with 256 colors or more. Arrows, WASD or HJKL walk, Space waits, ? shows the rules, and q quits. After a game, r plays the same crater again, and n a new one.
 
-Sulfur creeps one cell along the arrows every second turn, so by day you have to work out where last night's flames have got to. It hardens into dams, which turn later flows aside and trip you in the dark. Heat warns you of a flame one step away, but doesn't say on which side. If you repeat a key where that might burn you, you flinch, and Enter takes the step anyway. You flinch too at any such key, even Enter, that comes before the turn's warning has been drawn. A terminal doesn't say what it has drawn, so a pause of a twentieth of a second after the frame is sent stands in for that. Three injuries end the trip.
+Sulfur creeps one cell along the arrows every second turn, so by day you have to work out where last night's flames have got to. It hardens into dams, which turn later flows aside and trip you in the dark. Heat warns you of a flame one step away, but doesn't say on which side. If you repeat a key where that might burn you, or trip you on a dam that's on your map, you stop short, and Enter takes the step anyway. Where the heat threatens, you also flinch at any key, even Enter, that comes before the turn's warning has been drawn. A terminal doesn't say what it has drawn, so a pause of a twentieth of a second after the frame is sent stands in for that. Three injuries end the trip.
 
 ## What's proved
 - **Heat comes first.** You're burned only by meeting a flame, and you felt heat before that step or wait. There are no false alarms, and the number of hot sides is exact. The only injury without heat is a fall on a dam in the dark. Putting the warning on the screen is only tested.
@@ -19,8 +19,9 @@ Sulfur creeps one cell along the arrows every second turn, so by day you have to
 - **An action does just what it says.** A step takes you one cell that way if it's rock, even if you're hurt there, and you pack only the instrument that's there. You fall just when you step onto a dam in the dark and aren't burned. Each injury counts once, and none heals. A blocked step takes no time, and no action changes a game that's over.
 - **A game ends by its rules.** You start unhurt, in cool air, with 140 turns. A third injury loses, even at the exit. Otherwise you win just when you're at the exit with every instrument, even on the last turn.
 - **The colors have one meaning.** Rock and flames are dark on pale by day and pale on dark by night, so a remembered flame never has a live one's colors. Only a flame is blue or violet, and only a dam is full yellow. This is about the function that picks the colors, and a terminal with only 16 merges some of them. That each cell gets the right ones is only tested.
-- **A repeated key never burns you.** A key that repeats the last step or wait takes no turn that burns you, however long after it comes. Enter can take that turn anyway, but only if no other key came between. This doesn't cover a fall.
+- **A repeated key never burns you, or trips you on a dam that's on your map.** A key that repeats the last step or wait takes no such turn, however long after it comes. Enter can take that turn anyway, but only if no other key came between. It can still trip you on a dam that you haven't seen.
 - **No key burns you before the warning.** No key, not even Enter, burns you in a turn that hasn't been marked as shown, and no key marks one. The timers that mark it, once its frame has been sent and the pause is over, are only tested. A connection that holds the frame back for longer than the pause can still leave you no time to read it.
+- **Stopping gives nothing away.** A step or a wait is stopped just when the heat threatens it and it's a repeat or came too soon, or when it's a repeat onto a dark dam that you remember. Any other is played. Which line the screen then shows is only tested.
 - **One slip doesn't end a game.** The handler of keys quits a game in progress only at a y straight after a q, whatever the window's size. Only a step, a wait or Enter after a flinch changes the game, and never while the briefing, the question about quitting or a small window is in the way. Measuring the window and passing on the keys are only tested, and Ctrl-C always quits.
 
 The proofs cover calls that return. They don't rule out a crash, or a search for a crater that never ends.
@@ -29,7 +30,7 @@ The proofs cover calls that return. They don't rule out a crash, or a search for
 Every crater can be crossed in time, with all the instruments and no injury. Before you're given one, a route of 70 to 100 turns is found and played through the real rules. That route is found by seeing everything, so it isn't promised that you can work it out from what you see.
 
 ## What's only tested
-- That the screen tells the truth. A dozen games are played by keys, and at every turn the player's own screen is compared with a separate model: the symbol, age and color of each cell of rock, the underline over a covered dam, the heat warning by day and by night, the clock, the instruments, the hearts and the ending.
+- That the screen tells the truth. Thirty games are played by keys, and at every turn the player's own screen is compared with a separate model: the symbol, age and color of each cell of rock, the underline over a covered dam, the heat warning by day and by night, where a repeat stops, the clock, the instruments, the hearts and the ending.
 - That the map can be read with 256 colors, 16 or none.
 - How dawn and dusk sweep across the crater.
 - That a seed leads to a crater, always the same one, and that its route is a shortest one.

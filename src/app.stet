@@ -1,5 +1,7 @@
 // The state of the program, and what the player can do to it.
 import ./game { Action, Game }
+import ./grid { Cell }
+import ./memory { Memory }
 import ./route
 
 // Giving up a game in progress has to be confirmed, since q is beside W and A.
@@ -10,7 +12,7 @@ pub type App {
   pub readonly game: Game,
   pub mode: Mode = :briefing,
   pub readonly last_action: Action? = none,  // of the latest key that had one, played or not
-  pub readonly flinch: Action? = none,  // what the latest key would have done, but for the heat
+  pub readonly flinch: Action? = none,  // what the latest key would have done, but for the risk
   pub sent_time: Size? = none,  // of the latest turn whose map has gone to the terminal
   pub shown_time: Size? = none,  // of the latest that has then been there for a moment
   pub readonly restarts: Size = 0,
@@ -26,30 +28,31 @@ pub fn App.with_game(seed: Int, take game: Game) -> App { App { seed, game } }
 // Whether the screen has shown the present turn, with any warning of heat.
 pub fn App.is_shown(self) -> Bool { @shown_time == @game.memory.time }
 
-// Plays a key's action, unless the heat threatens it and she may not have meant it: the key came
-// before the warning was shown, or it's a repeat. A terminal doesn't say that a key is held, and
-// timing can't tell either, since keyboards differ and terminals stall. So she flinches from every
-// such repeat, and it takes another key to `insist`.
+// Plays a key's action, unless she may not have meant the risk. She flinches from the heat until
+// its warning has been shown, and from a repeat into the heat or onto a dam that she remembers. A
+// terminal doesn't say that a key is held, and timing can't tell either, since keyboards differ and
+// terminals stall. So every such repeat takes another key to `insist`.
 pub fn App.act(edit self, action: Action) {
   spec before = old self
   spec is_repeat = before.last_action == action
   claim @last_action == action and (@flinch is none or @flinch == action)
 
-  // Neither takes a turn that burns her, however late a repeat comes.
+  // No key burns her before the warning, and no repeat does, however late it comes.
   claim if (is_repeat or not before.is_shown()) and @game != before.game {
     @game.report.injury != :burn
   }
 
-  // Any other key is played, and so is every key that the heat doesn't threaten.
-  claim if (not is_repeat and before.is_shown()) or not before.game.heat().threatens(action) {
-    Game.act(action: action) called
-  }
-
+  // Whether she stops follows from just her keys, the screen, the heat and her map.
+  spec fears_heat = (is_repeat or not before.is_shown()) and before.game.heat().threatens(action)
+  spec fears_dam = is_repeat and is_onto_old_dam(before.game.memory, before.game.position, action)
+  claim (@flinch is not none) == (before.game.outcome() is none and (fears_heat or fears_dam))
+  claim if @flinch is none { Game.act(action: action) called } else { @game == before.game }
   claim Game.act.calls.size <= 1
 
   may_be_held = @last_action == action
   @last_action = action
-  if (may_be_held or not @is_shown()) and @is_too_hot(action) {
+  is_too_hot = (may_be_held or not @is_shown()) and @game.heat().threatens(action)
+  if @game.outcome() is none and (is_too_hot or (may_be_held and @faces_dam(action))) {
     @flinch = action
   } else {
     @flinch = none
@@ -70,13 +73,27 @@ pub fn App.insist(edit self) {
   claim if not before.is_shown() and @game != before.game { @game.report.injury != :burn }
 
   action = @flinch else return
-  if not @is_shown() and @is_too_hot(action) { return }
+  if not @is_shown() and @game.heat().threatens(action) { return }
   @flinch = none
   @game.act(action)
 }
 
-fn App.is_too_hot(self, action: Action) -> Bool {
-  @game.outcome() is none and @game.heat().threatens(action)
+// Only her map counts, or stopping would give away a dam that she hasn't seen.
+fn App.faces_dam(self, action: Action) -> Bool {
+  :walk(direction) = action else return false
+  cell = grid.neighbor(@game.position, direction) else return false
+  ground = @game.memory.sightings[cell].ground else return false
+  not @game.memory.is_lit(cell) and ground.is_dam()
+}
+
+// Whether this is a step into a dark cell where she remembers two or more layers of crust.
+spec fn is_onto_old_dam(map: Memory, from: Cell, action: Action) -> Bool {
+  action is :walk(direction) and any to: Cell {
+    grid.is_step(from, direction, to)
+      and not map.is_lit(to)
+      and map.sightings[to].ground is some(ground)
+      and ground.crust >= 2
+  }
 }
 
 // Notes a key that wasn't played, since it may still be held once the map is in play.

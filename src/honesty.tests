@@ -33,7 +33,7 @@ fn shade_of(color: Color) -> Shade {
   Shade { hue, is_pale: 3 * red + 6 * green + blue >= 1000 }
 }
 
-data Screen { top_line: Text, map: Map<Place, Reading>, warning: Text, news: Text }
+data Screen { top_line: Text, map: Map<Place, Reading>, warning: Text, news: Text, help: Text }
 
 type Player { app: App, session: ui.Session }
 
@@ -98,7 +98,7 @@ fn Player.read_screen(edit self, rock: [Place]) -> Screen {
 
   (glyphs, in_color) = (glyphs_by_place(plain, rock), glyphs_by_place(colored, rock))
   map = Map.of(rock, place => (place, read_cell(glyphs[place], in_color[place])))
-  Screen { top_line: lines[0], map, warning: lines[20], news: lines[21] }
+  Screen { top_line: lines[0], map, warning: lines[20], news: lines[21], help: lines[23] }
 }
 
 fn is_landmark(symbol: Char) -> Bool { "@XSTGMC".char_list().has(symbol) }
@@ -236,6 +236,8 @@ fn wander(edit rng: Rng, expedition: Expedition) -> List<Text> {
     (to, is_burned) = (targets[choice], is_hot[choice])
     is_dark_dam = (now.layers.get(to) else 0) >= 2 and not screen.map[to].is_lit
     falls = is_dark_dam and to != here and not is_burned
+    remembered = models[trip.time - screen.map[to].age].layers.get(to) else 0
+    is_mapped_dam = to != here and not screen.map[to].is_lit and remembered >= 2
     is_found = trip.marks.swap_remove(to) is not none
     (trip.time, trip.here) = (trip.time + 1, to)
     if is_burned or falls {
@@ -243,10 +245,17 @@ fn wander(edit rng: Rng, expedition: Expedition) -> List<Text> {
       met.push(if falls { "fall" } else { "burn" })
     }
 
-    // She has to insist on a repeat that the heat warns against.
+    // She has to insist on a repeat that the heat or her map warns against, and on no other key.
     is_risky = if to == here { is_hot[4] } else { is_hot[..4].has(true) }
     player.session.send_keys(["w", "d", "s", "a", " "][choice])
-    if is_risky and last_choice == choice { player.session.send_keys("\r") }
+    if last_choice == choice and (is_risky or is_mapped_dam) {
+      stop = if is_risky { "You flinch from the heat." } else { "You stop short of a dam." }
+      stopped = player.read_screen(rock)
+      expect stopped.help.starts_with(stop) and stopped.top_line == screen.top_line
+      met.push(stop)
+      player.session.send_keys("\r")
+    }
+
     last_choice = choice
 
     before = replace(edit screen, player.read_screen(rock))
@@ -263,7 +272,7 @@ fn wander(edit rng: Rng, expedition: Expedition) -> List<Text> {
 test "every symbol, age and warning on the screen is true, at every turn of many games" {
   set_time_limit(120s)
   var rng = random.new(0), met = List<Text>()
-  for seed in 0..12 {
+  for seed in 0..30 {
     // Starting at an instrument puts her among the flows.
     usual = generated(seed)
     met += wander(edit rng, Expedition { ..copy usual, start: usual.stations[0].cell })
@@ -272,6 +281,7 @@ test "every symbol, age and warning on the screen is true, at every turn of many
   // These games have to go on meeting every case, or they'd pass without checking it.
   expect met.count(name => name == "burn") >= 10
   expect met.has("fall") and met.has("You're too hurt") and met.has("The fifth dawn")
+  expect met.has("You flinch from the heat.") and met.has("You stop short of a dam.")
   for hour in ["by day", "by night"] {
     expect met.has("heat beside her {hour}") and met.has("heat underfoot {hour}")
   }

@@ -162,8 +162,12 @@ fn screen(app: App, palette: ColorSupport) -> Frame {
 fn key_help(app: App) -> List<Run> {
   if app.mode == :quitting { return status.warning(quit_question) }
 
-  if app.flinch is not none {
-    return status.warning("You flinch from the heat. Press Enter to do it anyway.")
+  if app.flinch is some(action) {
+    if app.game.heat().threatens(action) {
+      return status.warning("You flinch from the heat. Press Enter to do it anyway.")
+    }
+
+    return status.warning("You stop short of a dam. Press Enter to go on anyway.")
   }
 
   walk = if app.game.outcome() is none { "arrows walk   Space waits   " } else { "" }

@@ -375,3 +375,17 @@ test "however keys arrive, she's burned only in a turn whose warning was drawn" 
     }
   }
 }
+
+test "a held key stops at a dam under a letter or a flame, and the heat's line comes first" {
+  // The vent's first blobs made a dam there. It may still be pouring.
+  (rests, line) = each((250, "You stop short of a dam."), (0, "You flinch from the heat."))
+  vent = Vent { ..spurt(2, warmth: 0, pours: 2), rests: u8(rests) }
+  stations = [Station { instrument: :camera, cell: each(2, 3) }]
+  game = Game.new(Expedition { crater: sketch(["55555"], [vent]), start: 0, exit: 4, stations })
+  var player = Player { app: App.with_game(0, game), session: ui.Session.new((80, 24)) }
+  _ = player.press("\r" + " ".repeat(20) + "d")
+  expect player.keep_holding("d", 500ms).contains(line)
+  expect player.app.game.position == 1 and player.app.game.injuries == 0
+  _ = player.press("\r")
+  expect player.app.game.position == 2 and player.app.game.injuries == 1
+}
