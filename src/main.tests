@@ -151,3 +151,14 @@ test "nor at one that's lit" {
   expect screen.contains("132 turns left") and screen.contains("♥♥♥")
   expect not screen.contains("You stop short")
 }
+
+test "the top row says when the sulfur next creeps" {
+  (keys, words) = each(("", "creep in 2"), (" ", "creep in 1"), ("  ", "creep in 2"))
+  expect screen_after(each(0, 1), one_at_a_time(keys)).lines()[0].contains(words)
+}
+
+test "the advice accounts for the three arrows that the first old flame below her has moved" {
+  screen = screen_after(0, [])
+  expect screen.lines()[14].contains("▷₅")
+  expect screen.contains("They've moved half their age in arrows, rounded up.")
+}
