@@ -190,6 +190,20 @@ fn check_warning(warning: Str, is_hot: [Bool]) {
   expect warning.contains("on {hot_sides} side") == (hot_sides > 0)
 }
 
+// Whether the sulfur moves in the turn that begins at this time.
+fn creeps(models: [Model], time: Int) -> Bool { models[time].molten != models[time + 1].molten }
+
+// Following the advice must give the number of times that each old flame has crept.
+fn check_advice(models: [Model], time: Int, screen: Screen) {
+  for _, seen in screen.map {
+    if "△▷▽◁◇".char_list().has(seen.symbol) {
+      arrows = if screen.news.contains("rounded up") { seen.age.ceil_div(2) } else { seen.age / 2 }
+      expect arrows
+        == List.filled_by(seen.age, i => creeps(models, time - 1 - i)).count(moved => moved)
+    }
+  }
+}
+
 // Plays at random until the game ends. Returns the name of each thing that she met, each time.
 fn wander(edit rng: Rng, expedition: Expedition) -> List<Text> {
   models = history(expedition.crater)
@@ -217,6 +231,11 @@ fn wander(edit rng: Rng, expedition: Expedition) -> List<Text> {
     if trip.ending() is some(words) {
       expect screen.warning.starts_with(words)
       return met + [words]
+    }
+
+    if screen.news.starts_with("The flames are a memory.") {
+      check_advice(models, trip.time, screen)
+      met.push("advice")
     }
 
     (now, next, here) = (models[trip.time], models[trip.time + 1], trip.here)
@@ -280,6 +299,7 @@ test "every symbol, age and warning on the screen is true, at every turn of many
 
   // These games have to go on meeting every case, or they'd pass without checking it.
   expect met.count(name => name == "burn") >= 10
+  expect met.has("advice")
   expect met.has("fall") and met.has("You're too hurt") and met.has("The fifth dawn")
   expect met.has("You flinch from the heat.") and met.has("You stop short of a dam.")
   for hour in ["by day", "by night"] {
