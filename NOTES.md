@@ -9,7 +9,6 @@ The spec is a short brief. These are the readings that were chosen.
 - **Is Enter too much to ask for a second step the same way in the heat?** Nothing tells a held key from a new press, so every such repeat has to be confirmed. A time limit would spare a slow player the extra key, but a slow keyboard or a stalled terminal would then carry her into a flame.
 - **Should the slope show under a vent or a landmark?** A cell has room for one symbol, so it doesn't, and a flow has to be traced through those cells by the shading. Nor does a landmark's underline say whether it covers a flame or a dam.
 - **May a lit cell's arrow hint at the dark?** It's true even where it points at a dark neighbor, so at dawn and dusk it can give away new crust there, about once a game. That bends rule 4, but the alternative is an arrow that's wrong.
-- **Should the screen say which turns the sulfur creeps on?** It doesn't, so a flame of odd age may be one arrow further on than the advice says. It has just crept whenever the number of turns left is even.
 
 ## Rules that must always hold
 1. I'm never burned without having felt heat one step before.
@@ -27,6 +26,7 @@ The spec is a short brief. These are the readings that were chosen.
 - The lake, the vents, the instruments and the exit never move, and are on her map in any light, though a flame or a dam covers a vent's symbol.
 - A tie between lowest neighbors goes to the first of north, east, south and west. Sulfur never enters the lake, and nor does she.
 - Each hardened blob adds a layer of crust, which raises the ground. One layer is safe, and two or more are a dam. She can stay on a dam in the dark, or step off it.
+- While a game is on, the top row says "creep in 1" if the coming turn moves the sulfur, and else "creep in 2". By day the advice names the rounding for the present turn, and the briefing gives both.
 - A flame gutters when any sulfur in its cell has fewer than two moves left.
 - A cell burns her if it has a flame at the start or the end of her turn, so she can't trade places with one. Heat counts the same cells, and says so if the flame is at her feet.
 - An injury doesn't stop her step, so an instrument can be snatched from a flame. A third injury loses the game, even at the exit.

@@ -8,7 +8,7 @@ A turn-based game for the terminal. Fetch five instruments from a sulfur crater,
 
 It needs a UTF-8 terminal of at least 80 by 24, and looks best with 256 colors or more. Arrows, WASD or HJKL walk, Space waits, ? shows the rules, and q quits. After a game, r plays the same crater again, and n a new one.
 
-Sulfur creeps one cell along the arrows every second turn, so by day you have to work out where last night's flames have got to. It hardens into dams, which turn later flows aside and trip you in the dark. Heat warns you of a flame one step away, but doesn't say on which side. If you repeat a key where that might burn you, or trip you on a dam that's on your map, you stop short, and Enter takes the step anyway. Where the heat threatens, you also flinch at any key, even Enter, that comes before the turn's warning has been drawn. A terminal doesn't say what it has drawn, so a pause of a twentieth of a second after the frame is sent stands in for that. Three injuries end the trip.
+Sulfur creeps one cell along the arrows every second turn, so by day you have to work out where last night's flames have got to: half their age in arrows, rounded up when the top row says "creep in 2", and down at "creep in 1". It hardens into dams, which turn later flows aside and trip you in the dark. Heat warns you of a flame one step away, but doesn't say on which side. If you repeat a key where that might burn you, or trip you on a dam that's on your map, you stop short, and Enter takes the step anyway. Where the heat threatens, you also flinch at any key, even Enter, that comes before the turn's warning has been drawn. A terminal doesn't say what it has drawn, so a pause of a twentieth of a second after the frame is sent stands in for that. Three injuries end the trip.
 
 ## What's proved
 - **Heat comes first.** You're burned only by meeting a flame, and you felt heat before that step or wait. There are no false alarms, and the number of hot sides is exact. The only injury without heat is a fall on a dam in the dark. Putting the warning on the screen is only tested.
@@ -30,7 +30,7 @@ The proofs cover calls that return. They don't rule out a crash, or a search for
 Every crater can be crossed in time, with all the instruments and no injury. Before you're given one, a route of 70 to 100 turns is found and played through the real rules. That route is found by seeing everything, so it isn't promised that you can work it out from what you see.
 
 ## What's only tested
-- That the screen tells the truth. Thirty games are played by keys, and at every turn the player's own screen is compared with a separate model: the symbol, age and color of each cell of rock, the underline over a covered dam, the heat warning by day and by night, where a repeat stops, the clock, the instruments, the hearts and the ending.
+- That the screen tells the truth. Thirty games are played by keys, and at every turn the player's own screen is compared with a separate model: the symbol, age and color of each cell of rock, the underline over a covered dam, the heat warning by day and by night, where a repeat stops, the clock, the next creep, the advice's count of arrows, the instruments, the hearts and the ending.
 - That the map can be read with 256 colors, 16 or none.
 - How dawn and dusk sweep across the crater.
 - That a seed leads to a crater, always the same one, and that its route is a shortest one.

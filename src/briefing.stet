@@ -12,8 +12,9 @@ const rules = """
   The small number in a cell says how many turns old that memory is.
 
   SULFUR pours from the vents (Ω) in spurts, and every second turn it creeps
-  one cell along the arrows, seen or not. So ▷₆ has moved on by three arrows,
-  and more may be coming behind it. It pools in hollows (·) and by the lake.
+  one cell along the arrows, seen or not. So an old flame has moved on by half
+  its age, rounded up at "creep in 2" and down at "creep in 1" (see the top
+  row), and more may be behind it. It pools in hollows (·) and by the lake.
 
   DAMS grow where it gutters (▴) and hardens, and turn later flows aside. You
   can climb a dam (⇑ ⇒ ⇓ ⇐ #) in the light. Step on one in the dark, and you

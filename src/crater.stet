@@ -40,6 +40,9 @@ pub type Crater {
 
 pub fn Ground.is_dam(self) -> Bool { @crust >= dam_layers }
 
+// This is 1 if the turn that begins at this time moves the sulfur, and else 2.
+pub fn turns_to_creep(time: Size) -> Int { turns_per_creep - time % turns_per_creep }
+
 fn Vent.is_pouring(self, creep: Size) -> Bool {
   (creep + @head_start) % (Int(@pours) + @rests) < @pours
 }

@@ -147,7 +147,7 @@ fn Trip.ending(self) -> Text? {
   if @time == 180 { "The fifth dawn" } else { none }
 }
 
-fn check_trip(trip: Trip, screen: Screen) {
+fn check_trip(models: [Model], trip: Trip, screen: Screen) {
   for place, seen in screen.map {
     landmark: Char? = if place == trip.here {
       '@'
@@ -164,7 +164,9 @@ fn check_trip(trip: Trip, screen: Screen) {
   kit = "STGMC".char_list().map(mark => if left.has(mark) { "{mark}" } else { "✓" }).join(" ")
   hearts = ["♥♥♥", "♥♥♡", "♥♡♡", "♡♡♡"][trip.injuries]
   turns = (180 - trip.time).with_noun("turn", "turns")
-  expect " {screen.top_line}".ends_with(" {turns} left {kit} {hearts}")
+  wait = if creeps(models, trip.time) { 1 } else { 2 }
+  creep = if trip.ending() is none { " creep in {wait}" } else { "" }
+  expect " {screen.top_line}".ends_with(" {turns} left{creep} {kit} {hearts}")
   if trip.time < 180 {
     expect screen.top_line.starts_with(clock(trip.time, screen.map[trip.here]))
   }
@@ -195,9 +197,11 @@ fn creeps(models: [Model], time: Int) -> Bool { models[time].molten != models[ti
 
 // Following the advice must give the number of times that each old flame has crept.
 fn check_advice(models: [Model], time: Int, screen: Screen) {
+  rounds_up = screen.top_line.contains("creep in 2")
+  expect screen.news.ends_with(if rounds_up { "rounded up." } else { "rounded down." })
   for _, seen in screen.map {
     if "△▷▽◁◇".char_list().has(seen.symbol) {
-      arrows = if screen.news.contains("rounded up") { seen.age.ceil_div(2) } else { seen.age / 2 }
+      arrows = if rounds_up { seen.age.ceil_div(2) } else { seen.age / 2 }
       expect arrows
         == List.filled_by(seen.age, i => creeps(models, time - 1 - i)).count(moved => moved)
     }
@@ -226,7 +230,7 @@ fn wander(edit rng: Rng, expedition: Expedition) -> List<Text> {
   player.session.send_keys("\r")
   var screen = player.read_screen(rock), met = List<Text>(), last_choice: Int? = none
   loop {
-    check_trip(trip, screen)
+    check_trip(models, trip, screen)
     for place, seen in screen.map { check_cell(models, trip.time, place, seen) }
     if trip.ending() is some(words) {
       expect screen.warning.starts_with(words)

@@ -1,5 +1,6 @@
 // The lines of text above and below the map.
 import extra/tui { Run, Style }
+import ./crater
 import ./game { Game, Heat, Instrument, Outcome }
 import ./light
 
@@ -11,7 +12,7 @@ const red = Style { color: :rgb(255, 80, 70), bold: true }
 const green = Style { color: :rgb(70, 220, 90), bold: true }
 const alarm = Style { ..orange, reverse: true }
 
-// The time of day where she stands, and the time that's left.
+// The time of day where she stands, the time that's left, and when the sulfur next moves.
 pub fn clock(state: Game) -> List<Run> {
   (here, time) = (state.position, state.memory.time)
   is_lit = state.memory.is_lit(here)
@@ -23,6 +24,7 @@ pub fn clock(state: Game) -> List<Run> {
 
   if state.turns_left() == 0 { return [left] }
 
+  creep = if state.outcome() is none { "   creep in {crater.turns_to_creep(time)}" } else { "" }
   [
     Run {
       text: "{part} {light.day_number(here, time)} of {game.days}",
@@ -30,6 +32,7 @@ pub fn clock(state: Game) -> List<Run> {
     },
     Run { text: "   {change} here in {light.turns_to_change(here, time)}   " },
     left,
+    Run { text: creep },
   ]
 }
 
@@ -88,12 +91,15 @@ pub fn news(state: Game) -> List<Run> {
   }
 
   if not runs.is_empty() or state.outcome() is not none { return runs }
-  [Run { text: advice(state.memory.is_lit(state.position)) }]
+  is_lit = state.memory.is_lit(state.position)
+  [Run { text: advice(is_lit, crater.turns_to_creep(state.memory.time)) }]
 }
 
-table advice(is_lit: Bool) -> Str {
-  true  => "The flames are a memory. They've followed one arrow for each 2 turns of age."
-  false => "The ground is a memory. New dams have grown where sulfur has hardened."
+// If the sulfur has just crept, the odd turn in an age was a creep.
+table advice(is_lit: Bool, turns_to_creep: Int) -> Str {
+  true  | 1 => "The flames are a memory. They've moved half their age in arrows, rounded down."
+  true  | _ => "The flames are a memory. They've moved half their age in arrows, rounded up."
+  false | _ => "The ground is a memory. New dams have grown where sulfur has hardened."
 }
 
 pub fn verdict(state: Game, outcome: Outcome) -> List<Run> {

@@ -82,7 +82,7 @@ fn keys_for(actions: [Action]) -> Text {
 test "the top line has the time, the instruments and her health" {
   (_, screen) = after_typing("")
   expect screen.lines()[0].words().list().join(" ")
-    == "Day 1 of 4 dusk here in 16 140 turns left S T G M C ♥♥♥"
+    == "Day 1 of 4 dusk here in 16 140 turns left creep in 2 S T G M C ♥♥♥"
   expect after_typing(".".repeat(16)).1.contains("Night 1 of 4   dawn here in 16   124 turns left")
 }
 
@@ -119,6 +119,12 @@ test "the briefing comes first and at ?, and the key that closes it takes no tur
   expect player.press("d").contains("140 turns left")
   expect player.press("d?").contains("BLUE FIRE, GRAY GROUND")
   expect player.press("d").contains("139 turns left")
+}
+
+test "the briefing says how far an old flame has moved" {
+  var player = Player()
+  page = player.press("").lines().map(line => line.trim()).join(" ")
+  expect page.contains(`half its age, rounded up at "creep in 2" and down at "creep in 1"`)
 }
 
 test "one slip of a finger doesn't end a game" {
