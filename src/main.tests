@@ -162,3 +162,17 @@ test "the advice accounts for the three arrows that the first old flame below he
   expect screen.lines()[14].contains("▷₅")
   expect screen.contains("They've moved half their age in arrows, rounded up.")
 }
+
+test "Caps Lock changes nothing about walking, or about what's a repeat" {
+  (keys, turns) = each(("DSSS", 136), (toward_dams + "dD".repeat(10), 122))
+  screen = screen_after(0, one_at_a_time(keys))
+  expect screen.contains("{turns} turns left") and screen.contains("♥♥♥")
+}
+
+test "Q asks, and Y quits" {
+  run_as_written()
+  Stdin.after(1s, "\rDQ")
+  Stdin.after(2s, "Y")
+  Stdin.after(3s, "\x03")
+  expect main() == 0 and last_screen().contains("Give up this game?")
+}
