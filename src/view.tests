@@ -395,3 +395,20 @@ test "a held key stops at a dam under a letter or a flame, and the heat's line c
   _ = player.press("\r")
   expect player.app.game.position == 2 and player.app.game.injuries == 1
 }
+
+test "every capital does what its small letter does, on every page and after that letter" {
+  (start, _) = after_typing(each("", "?", "d", "dq", ".".repeat(140)))
+  for code in 0..26 {
+    (small, capital) = ("{Char(u8('a' + code))}", "{Char(u8('A' + code))}")
+    results = [small + small, capital + capital, small + capital].map(keys => {
+      if small == "n" {
+        for _ in 0..2 { Random.below.answer_next(7) }
+      }
+
+      var player = Player { app: start, session: ui.Session.new((80, 24)) }
+      (player.type_slowly(keys), player.app, player.session.has_quit())
+    })
+
+    expect results[1] == results[0] and results[2] == results[0]
+  }
+}
