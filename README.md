@@ -6,7 +6,7 @@ A turn-based game for the terminal. Fetch five instruments from a sulfur crater,
     tmp/main              # plays a random crater
     tmp/main --seed 12    # plays crater 12. A crater's number is in the corner of the screen
 
-It needs a UTF-8 terminal of at least 80 by 24, and looks best with 256 colors or more. Arrows, WASD or HJKL walk, Space waits, ? shows the rules, and q quits. After a game, r plays the same crater again, and n a new one.
+It needs a UTF-8 terminal of at least 80 by 24, and looks best with 256 colors or more. Arrows, WASD or HJKL walk, Space waits, ? shows the rules, and q quits. Caps Lock makes no difference. After a game, r plays the same crater again, and n a new one.
 
 Sulfur creeps one cell along the arrows every second turn, so by day you have to work out where last night's flames have got to: half their age in arrows, rounded up when the top row says "creep in 2", and down at "creep in 1". It hardens into dams, which turn later flows aside and trip you in the dark. Heat warns you of a flame one step away, but doesn't say on which side. If you repeat a key where that might burn you, or trip you on a dam that's on your map, you stop short, and Enter takes the step anyway. Where the heat threatens, you also flinch at any key, even Enter, that comes before the turn's warning has been drawn. A terminal doesn't say what it has drawn, so a pause of a twentieth of a second after the frame is sent stands in for that. Three injuries end the trip.
 

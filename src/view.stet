@@ -26,6 +26,10 @@ table action_for(key: Key) -> Action? {
   else                               => none
 }
 
+fn without_caps(key: Key) -> Key {
+  if key is :char(letter) { :char(letter.lower_ascii()) } else { key }
+}
+
 // This runs again after every key, so it changes the state only in `press` and at timers.
 pub fn show(edit app: App, palette: ColorSupport = :true_color) {
   ui.with_size((columns, rows) => {
@@ -33,7 +37,7 @@ pub fn show(edit app: App, palette: ColorSupport = :true_color) {
     fits = columns >= screen_columns and rows >= screen_rows
     ui.intercept_keys(event => {
       :key(key, :plain) = event else return false
-      press(edit app, key, fits)
+      press(edit app, without_caps(key), fits)
       true
     })
 
