@@ -176,3 +176,8 @@ test "Q asks, and Y quits" {
   Stdin.after(3s, "\x03")
   expect main() == 0 and last_screen().contains("Give up this game?")
 }
+
+test "ninety presses of n that have piled up make one crater, and Ctrl-C gets through" {
+  _ = screen_after(0, ["n".repeat(90) + "\x03"])
+  expect Random.below.calls.size == 1
+}
