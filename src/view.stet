@@ -90,6 +90,11 @@ fn press(edit app: App, key: Key, fits: Bool) {
 
   claim app.shown_time is none or app.shown_time == before.shown_time
 
+  // A crater is slow to make, so no key makes another until the last one has been shown.
+  claim if before.restarts > 0 and before.shown_time is none { App.new never called }
+  claim App.new.calls.size <= 1 and app.restarts >= before.restarts
+  claim if App.new called { app.restarts > 0 and app.shown_time is none }
+
   // A key that's held never burns her.
   claim if action_for(key) is some(action) {
     app.last_action == action
