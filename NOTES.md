@@ -37,6 +37,7 @@ The spec is a short brief. These are the readings that were chosen.
 - A repeated step onto a dark cell where her map has a dam, even under a flame or a letter, stops in the same way, with "You stop short of a dam." If the heat threatens too, its line shows instead. A first press, a lit dam and a dam that she hasn't seen don't stop her.
 - Until a turn's map has been shown, she flinches from any step or wait that the heat threatens, and Enter leaves her flinching. So an Enter that comes too soon, and is held, takes that one step once the warning is up. Time under the briefing or in a small window doesn't count as showing. What the heat doesn't threaten can be typed ahead.
 - A game in progress takes q and then y to give up, in a window of any size, and r and n do nothing during it. Another q leaves the question up, and any other plain key takes it back. Ctrl-C doesn't ask.
+- After n or r, more presses of either are dropped until the new crater has been shown. Other keys that pile up are played.
 - A capital does what its small letter does, and is the same key for a repeat. An arrow with Shift, Alt or Ctrl is ignored.
 - In a window under 80 by 24 the game waits, and only q and the answer to its question work.
 - She never starts in the heat, and a crater's best route takes 70 to 100 turns.

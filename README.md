@@ -22,6 +22,7 @@ Sulfur creeps one cell along the arrows every second turn, so by day you have to
 - **A repeated key never burns you, or trips you on a dam that's on your map.** A key that repeats the last step or wait takes no such turn, however long after it comes. Enter can take that turn anyway, but only if no other key came between. It can still trip you on a dam that you haven't seen.
 - **No key burns you before the warning.** No key, not even Enter, burns you in a turn that hasn't been marked as shown, and no key marks one. The timers that mark it, once its frame has been sent and the pause is over, are only tested. A connection that holds the frame back for longer than the pause can still leave you no time to read it.
 - **Stopping gives nothing away.** A step or a wait is stopped just when the heat threatens it and it's a repeat or came too soon, or when it's a repeat onto a dark dam that you remember. Any other is played. Which line the screen then shows is only tested.
+- **Craters don't queue up.** After a key has made a crater, no key makes another until it has been marked as shown. That n and r work again then is only tested, and the time that a crater takes was only measured.
 - **One slip doesn't end a game.** The handler of keys quits a game in progress only at a y straight after a q, whatever the window's size. Only a step, a wait or Enter after a flinch changes the game, and never while the briefing, the question about quitting or a small window is in the way. Measuring the window and passing on the keys are only tested, and Ctrl-C always quits.
 
 The proofs cover calls that return. They don't rule out a crash, or a search for a crater that never ends.

@@ -108,9 +108,14 @@ pub fn App.is_under_way(self) -> Bool {
   @game.outcome() is none and @game.memory.time > game.start_time
 }
 
-// Starts again with no briefing. This is refused while it would throw a game away.
-pub fn App.restart(edit self, seed: Int) {
-  if not @is_under_way() {
-    self = App { ..App.new(seed), mode: :playing, restarts: @restarts + 1 }
-  }
+// A restart mustn't throw a game away. And keys repeat faster than craters are made, so the crater
+// from the last one has to have been shown.
+fn App.can_restart(self) -> Bool {
+  not @is_under_way() and (@restarts == 0 or @shown_time is not none)
+}
+
+// Starts again with no briefing, on this crater or else a random one, if that's allowed.
+pub fn App.restart(edit self, seed: Int?) {
+  if not @can_restart() { return }
+  self = App { ..App.new(seed else random_seed()), mode: :playing, restarts: @restarts + 1 }
 }

@@ -2,7 +2,7 @@
 import colors { ColorSupport }
 import extra/term_ui as ui
 import extra/tui { Frame, Key, Run }
-import ./app { App, random_seed }
+import ./app { App }
 import ./briefing
 import ./chart
 import ./game { Action }
@@ -147,7 +147,7 @@ fn run_command(edit app: App, key: Key) {
   match key {
     :char('?') => app.mode = :briefing
     :char('r') => app.restart(app.seed)
-    :char('n') => app.restart(random_seed())
+    :char('n') => app.restart(none)
     else => {}
   }
 }

@@ -161,6 +161,19 @@ test "after a game, r plays the same crater and n another" {
   expect next.game == App.new(7).game and text.contains("#7")
 }
 
+test "presses of n or r that pile up while a crater is made are dropped, and a later one works" {
+  var player = Player()
+  key = each("n", "r")
+  _ = player.press("\r" + key.repeat(3))
+
+  // It took this long to make, and the key was held all the while.
+  player.session.advance(500ms)
+  _ = player.press(key.repeat(15))
+  expect player.app.restarts == 1
+  _ = player.press_after(100ms, key)
+  expect player.app.restarts == 2
+}
+
 test "a held key stops at the heat, and Enter takes one more step" {
   var player = Player(), text = player.press("\r")
   for _ in 0..50 {
