@@ -181,3 +181,9 @@ test "ninety presses of n that have piled up make one crater, and Ctrl-C gets th
   _ = screen_after(0, ["n".repeat(90) + "\x03"])
   expect Random.below.calls.size == 1
 }
+
+test "the longest crater numbers leave the key help whole" {
+  seed = each(Int.max_value(), Int.min_value())
+  bottom = screen_after(seed, []).lines()[23].words().list().join(" ")
+  expect bottom == "arrows walk Space waits n new crater ? help q quits #{seed}"
+}
