@@ -425,3 +425,26 @@ test "every capital does what its small letter does, on every page and after tha
     expect results[1] == results[0] and results[2] == results[0]
   }
 }
+
+// The bottom row after these keys, on one crater that goes by this number.
+fn bottom_row(seed: Int, game: Game, keys: Str) -> Text {
+  var player = Player { app: App.with_game(seed, game), session: ui.Session.new((80, 24)) }
+  player.press("\r{keys}").lines()[23].trim()
+}
+
+test "every bottom line is whole, and apart from a whole number of any length" {
+  game = App.new(0).game
+  (keys, line) = each(
+    ("", "arrows walk Space waits n new crater ? help q quits"),
+    ("d", "arrows walk Space waits ? help q quits"),
+    ("dq", "Give up this game? Press y to quit, or Space to go on."),
+    ("dsssds", "You flinch from the heat. Press Enter to do it anyway."),
+    ("dddddssaaaaaddddddd", "You stop short of a dam. Press Enter to go on anyway."),
+    (".".repeat(140), "r same crater again n new crater ? help q quits"),
+  )
+
+  for digits in 0..19 {
+    seed = Int.min_value() / 10.pow(digits)
+    expect bottom_row(seed, game, keys).words().list().join(" ") == "{line} #{seed}"
+  }
+}
