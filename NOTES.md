@@ -39,5 +39,6 @@ The spec is a short brief. These are the readings that were chosen.
 - A game in progress takes q and then y to give up, in a window of any size, and r and n do nothing during it. Another q leaves the question up, and any other plain key takes it back. Ctrl-C doesn't ask.
 - After n or r, more presses of either are dropped until the new crater has been shown. Other keys that pile up are played.
 - A capital does what its small letter does, and is the same key for a repeat. An arrow with Shift, Alt or Ctrl is ignored.
+- The crater's number and the bottom line are both whole, with a space between them, for every seed and beside the question about quitting too.
 - In a window under 80 by 24 the game waits, and only q and the answer to its question work.
 - She never starts in the heat, and a crater's best route takes 70 to 100 turns.

@@ -168,6 +168,7 @@ fn screen(app: App, palette: ColorSupport) -> Frame {
   frame
 }
 
+// The longest crater number leaves 56 columns for this line.
 fn key_help(app: App) -> List<Run> {
   if app.mode == :quitting { return status.warning(quit_question) }
 
@@ -179,16 +180,16 @@ fn key_help(app: App) -> List<Run> {
     return status.warning("You stop short of a dam. Press Enter to go on anyway.")
   }
 
-  walk = if app.game.outcome() is none { "arrows walk   Space waits   " } else { "" }
+  walk = if app.game.outcome() is none { "arrows walk  Space waits  " } else { "" }
   restart = if app.game.outcome() is not none {
-    "r same crater again   n new crater   "
+    "r same crater again  n new crater  "
   } else if app.is_under_way() {
     ""
   } else {
-    "n new crater   "
+    "n new crater  "
   }
 
-  status.hint("{walk}{restart}? help   q quits")
+  status.hint("{walk}{restart}? help  q quits")
 }
 
 fn draw_game(edit frame: Frame, app: App, palette: ColorSupport) {
@@ -204,9 +205,7 @@ fn draw_game(edit frame: Frame, app: App, palette: ColorSupport) {
 
   lines = [first_line, status.news(app.game), chart.legend(), key_help(app)]
   for i, line in lines { frame.put_row(1, 1 + grid.rows + i, line) }
-  if app.mode == :playing {
-    put_right(edit frame, screen_rows - 1, status.hint("#{app.seed}"))
-  }
+  put_right(edit frame, screen_rows - 1, status.hint("#{app.seed}"))
 }
 
 // Lines up the end of `runs` with the right edge of the map.
