@@ -19,17 +19,32 @@ Options is cli.Cli { seed as "--seed N" }
 // How long the program has to finish after a signal such as SIGTERM.
 const time_to_stop = 5s
 
+// term_ui runs its timers even while a frame waits for a stalled terminal. This makes them wait
+// too, since the view counts on them to say that a warning has been shown.
+type BlockingScreen {}
+
+BlockingScreen is ScreenIo {
+  forward size, palette, is_full_screen, hold, release, write, read, wait_for_resize, suspend
+
+  fn draw(self, text: Str) -> ScreenIo.draw {
+    ScreenIo.write(text)
+    :done
+  }
+}
+
 // Takes over the terminal, runs the view until it ends, and then puts the terminal back.
 fn run_on_screen(edit app: App) -> ui.Ending {
   palette = terminal.palette(:output)
   (ending, received) = terminal.full_screen(time_to_stop, screen => with ScreenIo = screen.io() {
-    ui.run(
-      edit app,
-      ui.Options { uses_mouse: false },
-      (edit draft, edit provider) => with ui.View = edit provider {
-        view.show(edit draft, palette)
-      },
-    )
+    with ScreenIo = BlockingScreen {} {
+      ui.run(
+        edit app,
+        ui.Options { uses_mouse: false },
+        (edit draft, edit provider) => with ui.View = edit provider {
+          view.show(edit draft, palette)
+        },
+      )
+    }
   })
 
   // If a signal stopped the program, it exits by that signal once main has returned.
