@@ -1,20 +1,13 @@
 # Notes
 
 ## Open questions about the spec
-The spec is a short brief. These are the readings that were chosen.
-
-- **What does hidden ground cost her?** The spec gives no danger for the night. Here she can climb a dam that she sees, but falls on one in the dark.
-- **Is molten sulfur visible by day?** No. All molten sulfur burns, and daylight hides it with its flame. It shows only once it has hardened.
-- **Does heat say where the flame is?** No, only on how many sides, and whether it's at her feet. A direction would make last night's memory needless.
-- **Is Enter too much to ask for a second step the same way in the heat?** Nothing tells a held key from a new press, so every such repeat has to be confirmed. A time limit would spare a slow player the extra key, but a slow keyboard or a stalled terminal would then carry her into a flame.
-- **Should the slope show under a vent or a landmark?** A cell has room for one symbol, so it doesn't, and a flow has to be traced through those cells by the shading. Nor does a landmark's underline say whether it covers a flame or a dam.
-- **May a lit cell's arrow hint at the dark?** It's true even where it points at a dark neighbor, so at dawn and dusk it can give away new crust there, about once a game. That bends rule 4, but the alternative is an arrow that's wrong.
+None.
 
 ## Rules that must always hold
 1. I'm never burned without having felt heat one step before.
 2. Sulfur creeps downhill, cools and hardens by the same rules whether I see it or not, and whatever I do.
 3. What I remember of a cell stays just as I saw it until I see it again, and the cell shows exactly how many turns ago that was.
-4. Daylight never shows me where the flames are now, and darkness never shows me the ground as it is now.
+4. Daylight never shows me where the flames are now, and darkness never shows me the ground as it is now. But a lit cell's arrow stays true even where it points into the dark, so at dawn and dusk it can hint at new crust there.
 5. Every crater that I'm given can be crossed in time, with all the instruments and without an injury.
 6. However fast I type, I'm never burned unless that turn's heat warning was drawn first.
 7. A held key never makes me fall on a dam that's on my map.
@@ -24,16 +17,18 @@ The spec is a short brief. These are the readings that were chosen.
 - A day is 20 turns and a night 16. Dawn and dusk sweep from west to east, so each cell is lit or dark by itself. A game is 140 turns, and she can get out on the last one.
 - She has watched from the rim for a day and a night before she sets out, so every cell starts with a real memory.
 - The lake, the vents, the instruments and the exit never move, and are on her map in any light, though a flame or a dam covers a vent's symbol.
+- A cell has room for one symbol, so no slope shows under a vent or a letter. Nor does a letter's underline say whether it covers a flame or a dam.
+- All molten sulfur burns, and daylight hides it with its flame. It shows by day only once it has hardened.
 - A tie between lowest neighbors goes to the first of north, east, south and west. Sulfur never enters the lake, and nor does she.
-- Each hardened blob adds a layer of crust, which raises the ground. One layer is safe, and two or more are a dam. She can stay on a dam in the dark, or step off it.
+- Each hardened blob adds a layer of crust, which raises the ground. One layer is safe, and two or more are a dam. She can climb a dam that's lit, but falls if she steps onto one in the dark. She can stay on a dam in the dark, or step off it.
 - While a game is on, the top row says "creep in 1" if the coming turn moves the sulfur, and else "creep in 2". By day the advice names the rounding for the present turn, and the briefing gives both.
 - A flame gutters when any sulfur in its cell has fewer than two moves left.
-- A cell burns her if it has a flame at the start or the end of her turn, so she can't trade places with one. Heat counts the same cells, and says so if the flame is at her feet.
+- A cell burns her if it has a flame at the start or the end of her turn, so she can't trade places with one. Heat counts the same cells, and says on how many sides they are and whether one is at her feet, but gives no direction.
 - An injury doesn't stop her step, so an instrument can be snatched from a flame. A third injury loses the game, even at the exit.
 - A step into the lake or the wall takes no time.
 - Lit cells are pale and dark ones dim, so a remembered flame is dark on pale blue, and a live one is bright on deep blue. With 16 colors the two have one background, and differ by their ink and symbol, and so do thin crust by day and a dam by night.
 - A landmark (@, X or an instrument) is underlined if the map has a flame or a dam beneath it. A flame, live or remembered, is underlined if the map has a dam beneath it.
-- Where the same step or wait again might burn her, she flinches, so that holding a key can't carry her past a warning. Enter then plays it, if it's the next key. It's a repeat even after a press that only closed the briefing or a question, or that came while the window was too small.
+- Where the same step or wait again might burn her, she flinches, so that holding a key can't carry her past a warning. Nothing tells a held key from a new press, so that goes for every repeat, however late. Enter then plays it, if it's the next key. It's a repeat even after a press that only closed the briefing or a question, or that came while the window was too small.
 - A repeated step onto a dark cell where her map has a dam, even under a flame or a letter, stops in the same way, with "You stop short of a dam." If the heat threatens too, its line shows instead. A first press, a lit dam and a dam that she hasn't seen don't stop her.
 - Until a turn's map has been shown, she flinches from any step or wait that the heat threatens, and Enter leaves her flinching. So an Enter that comes too soon, and is held, takes that one step once the warning is up. Time under the briefing or in a small window doesn't count as showing. What the heat doesn't threaten can be typed ahead.
 - A game in progress takes q and then y to give up, in a window of any size, and r and n do nothing during it. Another q leaves the question up, and any other plain key takes it back. Ctrl-C doesn't ask.

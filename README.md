@@ -35,4 +35,4 @@ Every crater can be crossed in time, with all the instruments and no injury. Bef
 - That the map can be read with 256 colors, 16 or none.
 - How dawn and dusk sweep across the crater.
 - That a seed leads to a crater, always the same one, and that its route is a shortest one.
-- Which key does what, and putting the terminal back.
+- Which key does what, capitals included, that any crater's number fits beside the bottom line, and putting the terminal back.
