@@ -19,9 +19,9 @@ Sulfur creeps one cell along the arrows every second turn, so by day you have to
 - **An action does just what it says.** A step takes you one cell that way if it's rock, even if you're hurt there, and you pack only the instrument that's there. You fall just when you step onto a dam in the dark and aren't burned. Each injury counts once, and none heals. A blocked step takes no time, and no action changes a game that's over.
 - **A game ends by its rules.** You start unhurt, in cool air, with 140 turns. A third injury loses, even at the exit. Otherwise you win just when you're at the exit with every instrument, even on the last turn.
 - **The colors have one meaning.** Rock and flames are dark on pale by day and pale on dark by night, so a remembered flame never has a live one's colors. Only a flame is blue or violet, and only a dam is full yellow. This is about the function that picks the colors, and a terminal with only 16 merges some of them. That each cell gets the right ones is only tested.
-- **A repeated key never burns you, or trips you on a dam that's on your map.** A key that repeats the last step or wait takes no such turn, however long after it comes. Enter can take that turn anyway, but only if no other key came between. It can still trip you on a dam that you haven't seen.
+- **A repeated key never burns you, or trips you on a dam that's on your map.** A key that repeats the last step or wait takes no such turn, however long after it comes. Enter can take that turn anyway, but only if no other key came between. A repeat can still trip you on a dam that you haven't seen.
 - **No key burns you before the warning.** No key, not even Enter, burns you in a turn that hasn't been marked as shown, and no key marks one. The timers that mark it, once its frame has been sent and the pause is over, are only tested. The pause waits for a terminal that has stalled, but it can't see a delay further along a connection.
-- **Stopping gives nothing away.** A step or a wait is stopped just when the heat threatens it and it's a repeat or came too soon, or when it's a repeat onto a dark dam that you remember. Any other is played. Which line the screen then shows is only tested.
+- **Stopping gives nothing away.** While a game is on, a step or a wait is stopped just when the heat threatens it and it's a repeat or came too soon, or when it's a repeat onto a dark dam that you remember. Any other is played. That each key reaches this rule, and which line the screen then shows, are only tested.
 - **Craters don't queue up.** After a key has made a crater, no key makes another until it has been marked as shown. That n and r work again then is only tested, and the time that a crater takes was only measured.
 - **One slip doesn't end a game.** The handler of keys quits a game in progress only at a y straight after a q, whatever the window's size. Only a step, a wait or Enter after a flinch changes the game, and never while the briefing, the question about quitting or a small window is in the way. Measuring the window and passing on the keys are only tested, and Ctrl-C always quits.
 
