@@ -1,7 +1,8 @@
 # Notes
 
 ## Open questions about the spec
-None.
+- Does her own cell lose its mark while a side is hot? I took the two halves of the rule about cool air as separate, so it does, unless there's heat underfoot.
+- Does cool air rub marks out on the turn that ends the game? The verdict then covers the heat line, so she feels what the player isn't told. The ticket says each turn, so it does.
 
 ## Rules that must always hold
 1. I'm never burned without having felt heat one step before.
@@ -12,6 +13,9 @@ None.
 6. However fast I type, I'm never burned unless that turn's heat warning was drawn first.
 7. A held key never makes me fall on a dam that's on my map.
 8. Whether she stops depends on nothing that I couldn't see, remember or feel.
+9. The pencil knows only what I've seen and felt. Two games that looked and felt the same have the same marks.
+10. Every flame has a mark on it, unless it has strayed from my map's slopes since I last saw it.
+11. Showing the pencil or looking ahead never changes the crater, my memory or the marks.
 
 ## Other rules
 - A day is 20 turns and a night 16. Dawn and dusk sweep from west to east, so each cell is lit or dark by itself. A game is 140 turns, and she can get out on the last one.
@@ -21,19 +25,29 @@ None.
 - All molten sulfur burns, and daylight hides it with its flame. It shows by day only once it has hardened.
 - A tie between lowest neighbors goes to the first of north, east, south and west. Sulfur never enters the lake, and nor does she.
 - Each hardened blob adds a layer of crust, which raises the ground. One layer is safe, and two or more are a dam. She can climb a dam that's lit, but falls if she steps onto one in the dark. She can stay on a dam in the dark, or step off it.
-- While a game is on, the top row says "creep in 1" if the coming turn moves the sulfur, and else "creep in 2". By day the advice names the rounding for the present turn, and the briefing gives both.
+- While a game is on, the top row says "creep in 1" if the coming turn moves the sulfur, and else "creep in 2". By day the advice names the rounding for the present turn, and the briefing gives both. While marks are shown, it says that the pencil is a guess instead.
 - A flame gutters when any sulfur in its cell has fewer than two moves left.
 - A cell burns her if it has a flame at the start or the end of her turn, so she can't trade places with one. Heat counts the same cells, and says on how many sides they are and whether one is at her feet, but gives no direction.
 - An injury doesn't stop her step, so an instrument can be snatched from a flame. A third injury loses the game, even at the exit.
 - A step into the lake or the wall takes no time.
 - Lit cells are pale and dark ones dim, so a remembered flame is dark on pale blue, and a live one is bright on deep blue. With 16 colors the two have one background, and differ by their ink and symbol, and so do thin crust by day and a dam by night.
 - A landmark (@, X or an instrument) is underlined if the map has a flame or a dam beneath it. A flame, live or remembered, is underlined if the map has a dam beneath it.
-- Where the same step or wait again might burn her, she flinches, so that holding a key can't carry her past a warning. Nothing tells a held key from a new press, so that goes for every repeat, however late. Enter then plays it, if it's the next key. It's a repeat even after a press that only closed the briefing or a question, or that came while the window was too small.
+- Where the same step or wait again might burn her, she flinches, so that holding a key can't carry her past a warning. Nothing tells a held key from a new press, so that goes for every repeat, however late. Enter then plays it, if it's the next key. It's a repeat even after a press that only closed the briefing or a question or came back from looking ahead, or that came while the window was too small.
 - A repeated step onto a dark cell where her map has a dam, even under a flame or a letter, stops in the same way, with "You stop short of a dam." If the heat threatens too, its line shows instead. A first press, a lit dam and a dam that she hasn't seen don't stop her.
-- Until a turn's map has been shown, she flinches from any step or wait that the heat threatens, and Enter leaves her flinching. So an Enter that comes too soon, and is held, takes that one step once the warning is up. Time under the briefing or in a small window doesn't count as showing. What the heat doesn't threaten can be typed ahead.
+- Until a turn's map has been shown, she flinches from any step or wait that the heat threatens, and Enter leaves her flinching. So an Enter that comes too soon, and is held, takes that one step once the warning is up. Time under either page of the briefing or in a small window doesn't count as showing, but looking ahead does, since the heat line stays. What the heat doesn't threaten can be typed ahead.
 - A game in progress takes q and then y to give up, in a window of any size, and r and n do nothing during it. Another q leaves the question up, and any other plain key takes it back. Ctrl-C doesn't ask.
 - After n or r, more presses of either are dropped until the new crater has been shown. Other keys that pile up are played.
 - A capital does what its small letter does, and is the same key for a repeat. An arrow with Shift, Alt or Ctrl is ignored.
 - The crater's number and the bottom line are both whole, with a space between them, for every seed and beside the question about quitting too.
 - In a window under 80 by 24 the game waits, and only q and the answer to its question work.
 - She never starts in the heat, and a crater's best route takes 70 to 100 turns.
+- A cell has at most one pencil mark: ! for a flame that she saw and has tracked since, or ? where fresh sulfur may be. She keeps them from when she first watches from the rim, shown or not. Each turn, in this order:
+  1. If the sulfur creeps, every mark moves one cell along the slope that her map had there before the turn, even under a vent or a letter, or stays if there's none. Then every vent gets a ?. Where marks meet, ! wins. Marks never harden.
+  2. Each cell that's now dark gets ! if she sees a flame there, guttering or not, and otherwise loses its mark.
+  3. From the opening position on, the four cells beside her lose their marks if no side is hot, and her own does unless there's heat underfoot.
+- p turns the pencil on and off. It's off at first, and stays as it's set through r and n. While it's on, a lit cell shows its mark, or else its ground, and never an old flame. A mark is underlined over a dam, and a landmark in a lit cell just over a mark or a dam. Dark cells and all ages are the same either way.
+- A mark never has the colors of a flame, and lit cells can still be told from dark ones, even with no colors.
+- The legend names p, and names both marks while they're shown.
+- A digit from 1 to 9 shows the marks that many turns from now, by step 1 alone on her present map, with the pencil on or off. Every cell is then drawn as the pencil draws a lit one, but the light, the ages, the top row and the heat line are the present's. The bottom line begins "Looking 2 turns ahead." Another such digit counts from now again, q and Ctrl-C work as ever, and any other plain key only comes back. Taking back a q comes back too.
+- Neither p nor a digit takes a turn, and both work once the game is over. They end a flinch, but don't make the next repeat a first press. A mark never stops her.
+- The briefing's second page is about the pencil. ? turns to it from the first, and closes it as other keys do.
