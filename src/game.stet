@@ -3,6 +3,7 @@ import ./crater { Crater }
 import ./grid { Cell, Direction }
 import ./light
 import ./memory { Memory }
+import ./pencil { Pencil }
 
 pub const days = 4
 pub const max_injuries = 3
@@ -39,6 +40,7 @@ pub data Report { is_blocked: Bool = false, injury: Injury? = none, found: Instr
 pub type Game {
   crater: Crater,
   pub readonly memory: Memory,
+  pub readonly pencil: Pencil,
   pub readonly position: Cell,
   pub readonly exit: Cell,
   pub readonly stations: List<Station>,  // the ones that she has yet to visit
@@ -90,18 +92,30 @@ pub fn Game.new(expedition: Expedition) -> Game {
   claim result.turns_left() == 140
 
   var crater = expedition.crater, memory = Memory.new(crater)
+  var pencil = Pencil.new(crater.vents.map(vent => vent.cell))
   while crater.time < start_time {
     crater = crater.after_turn()
-    memory.look(crater)
+    watch(crater, edit memory, edit pencil)
   }
 
-  Game {
+  var game = Game {
     crater,
     memory,
+    pencil,
     position: expedition.start,
     exit: expedition.exit,
     stations: expedition.stations,
   }
+
+  game.pencil = game.pencil.after_feeling(game.position, game.heat())
+  game
+}
+
+// Brings her map and her marks up to date with a crater that's one turn on.
+fn watch(crater: Crater, edit memory: Memory, edit pencil: Pencil) {
+  before = memory
+  memory.look(crater)
+  pencil = pencil.after_turn(before, memory)
 }
 
 // A cell's age is exactly the number of turns since its hidden half was last in sight.
@@ -245,5 +259,6 @@ pub fn Game.act(edit self, action: Action) {
   @stations.retain(station => station.cell != to)
   @position = to
   @crater = next
-  @memory.look(@crater)
+  watch(@crater, edit @memory, edit @pencil)
+  @pencil = @pencil.after_feeling(@position, @heat())
 }

@@ -88,6 +88,13 @@ fn after_look(before: Sighting, crater: Crater, cell: Cell) -> Sighting {
 
 pub fn Memory.is_lit(self, cell: Cell) -> Bool { light.is_lit(cell, @time) }
 
+// Where her map says that sulfur in this cell goes at a creep.
+pub fn Memory.downhill(self, cell: Cell) -> Cell {
+  ground = @sightings[cell].ground else return cell
+  direction = ground.slope else return cell
+  grid.neighbor(cell, direction) else panic("a slope leads to a neighbor")
+}
+
 // How many turns ago she saw what's now hidden here: the flame if it's lit, or else the ground.
 pub fn Memory.age(self, cell: Cell) -> Int {
   sighting = @sightings[cell]
