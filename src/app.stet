@@ -11,6 +11,7 @@ pub type App {
   pub readonly seed: Int,
   pub readonly game: Game,
   pub mode: Mode = :briefing,
+  pub shows_pencil: Bool = false,
   pub readonly last_action: Action? = none,  // of the latest key that had one, played or not
   pub readonly flinch: Action? = none,  // what the latest key would have done, but for the risk
   pub sent_time: Size? = none,  // of the latest turn whose map has gone to the terminal
@@ -117,5 +118,10 @@ fn App.can_restart(self) -> Bool {
 // Starts again with no briefing, on this crater or else a random one, if that's allowed.
 pub fn App.restart(edit self, seed: Int?) {
   if not @can_restart() { return }
-  self = App { ..App.new(seed else random_seed()), mode: :playing, restarts: @restarts + 1 }
+  self = App {
+    ..App.new(seed else random_seed()),
+    mode: :playing,
+    shows_pencil: @shows_pencil,
+    restarts: @restarts + 1,
+  }
 }

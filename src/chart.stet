@@ -4,9 +4,18 @@ import extra/tui { Color, Frame, Run, Style }
 import ./crater { Flame, Ground }
 import ./game { Game }
 import ./grid { Cell, Direction }
+import ./pencil { Mark }
 
 const cell_width = 3
 pub const width = grid.columns * cell_width
+
+// How the fire is shown. The pencil's marks replace her old flames.
+pub type Layer = flames | pencil
+
+// What's drawn in a cell of rock.
+data Contents { ground: Ground, flame: Flame = :absent, mark: Mark? = none }
+
+fn Contents.has_fire(self) -> Bool { @flame != :absent or @mark is not none }
 
 // Ages are in small digits, so that they don't drown the symbols.
 const small_digits = ["₀", "₁", "₂", "₃", "₄", "₅", "₆", "₇", "₈", "₉"]
@@ -88,6 +97,14 @@ table flame_look(flame: Flame, is_lit: Bool) -> Look? {
   :guttering | true  => Look { back: Paint(175, 155, 215), ink: Paint(75, 20, 160) }
 }
 
+// A mark is red or brown, and on plain paper so that it stands out from any ground.
+table mark_look(mark: Mark, is_lit: Bool) -> Look {
+  :tracked | true  => Look { back: Paint(250, 250, 250), ink: Paint(190, 0, 0) }
+  :fresh   | true  => Look { back: Paint(250, 250, 250), ink: Paint(110, 60, 20) }
+  :tracked | false => Look { back: Paint(60, 60, 60), ink: Paint(255, 95, 85) }
+  :fresh   | false => Look { back: Paint(60, 60, 60), ink: Paint(235, 175, 95) }
+}
+
 // What's on the map whatever the light, and its style.
 fn landmark(game: Game, cell: Cell) -> (Str, Style)? {
   if cell == game.position {
@@ -106,7 +123,10 @@ fn badge(back: Paint, ink: Paint) -> Style {
   Style { background: back.color(), color: ink.color(), bold: true }
 }
 
-fn symbol(game: Game, cell: Cell, ground: Ground, flame: Flame) -> Str {
+fn symbol(game: Game, cell: Cell, contents: Contents) -> Str {
+  if contents.mark is some(mark) { return mark.symbol }
+
+  (ground, flame) = (contents.ground, contents.flame)
   marks = slope_marks(ground.slope)
   if flame != :absent {
     if game.memory.is_lit(cell) { return marks.old_flame }
@@ -137,20 +157,23 @@ fn draw_rock(
   y: Int,
   game: Game,
   cell: Cell,
-  ground: Ground,
+  contents: Contents,
   palette: ColorSupport,
 ) {
-  (flame, is_lit) = (game.memory.sightings[cell].flame, game.memory.is_lit(cell))
-  (symbol_style, age_style) = styles(look(ground, flame, is_lit), is_lit, palette)
+  (is_dam, is_lit) = (contents.ground.is_dam(), game.memory.is_lit(cell))
+  paints = look(contents.ground, contents.flame, is_lit)
+  symbol_paints = if contents.mark is some(mark) { mark_look(mark, is_lit) } else { paints }
+  symbol_style = styles(symbol_paints, is_lit, palette).0
+  age_style = styles(paints, is_lit, palette).1
   if landmark(game, cell) is some((mark, style)) {
     // A landmark covers the symbol, so it's underlined where that was a danger.
-    underline = flame != :absent or ground.is_dam()
+    underline = contents.has_fire() or is_dam
     stands_out = (palette is :no_color | :plain) and not is_lit
     frame.put(x, y, mark, Style { ..style, underline, reverse: stands_out })
   } else {
-    // So is a flame that covers a dam.
-    underline = flame != :absent and ground.is_dam()
-    frame.put(x, y, symbol(game, cell, ground, flame), Style { ..symbol_style, underline })
+    // So is a flame or a pencil mark that covers a dam.
+    underline = contents.has_fire() and is_dam
+    frame.put(x, y, symbol(game, cell, contents), Style { ..symbol_style, underline })
   }
 
   frame.put(x + 1, y, age_text(game.memory.age(cell)).pad_end(cell_width - 1), age_style)
@@ -163,32 +186,58 @@ fn draw_lake(edit frame: Frame, x: Int, y: Int, is_lit: Bool) {
 }
 
 // `left` and `top` are where the map's corner goes.
-pub fn draw(edit frame: Frame, left: Int, top: Int, game: Game, palette: ColorSupport) {
+pub fn draw(
+  edit frame: Frame,
+  left: Int,
+  top: Int,
+  game: Game,
+  palette: ColorSupport,
+  layer: Layer = :flames,
+) {
   for cell in 0..grid.cell_count {
     (x, y) = (left + grid.column(cell) * cell_width, top + grid.row(cell))
     if game.memory.sightings[cell].ground is some(ground) {
-      draw_rock(edit frame, x, y, game, cell, ground, palette)
+      contents = if layer == :pencil and game.memory.is_lit(cell) {
+        Contents { ground, mark: game.pencil.marks[cell] }
+      } else {
+        Contents { ground, flame: game.memory.sightings[cell].flame }
+      }
+
+      draw_rock(edit frame, x, y, game, cell, contents, palette)
     } else if game.is_lake(cell) {
       draw_lake(edit frame, x, y, game.memory.is_lit(cell))
     }
   }
 }
 
-// One line that names the symbols, in their own colors.
-pub fn legend() -> List<Run> {
+// One line that names the symbols, in their own colors. It names the pencil's key too, since the
+// key help has no room for that beside a long crater number.
+pub fn legend(layer: Layer = :flames) -> List<Run> {
   bare = Ground { height: 340, crust: 0, slope: :east }
   dam = Ground { ..bare, crust: crater.dam_layers }
-  entries = [
+  var entries: List<(Str, Look, Str)> = [
     ("▲", look(bare, :burning, false), "flame"),
     ("▴", look(bare, :guttering, false), "guttering"),
-    ("▷", look(bare, :burning, true), "old flame"),
+  ]
+  if layer == :flames {
+    entries.push(("▷", look(bare, :burning, true), "old flame"))
+  } else {
+    entries.push((Mark.tracked.symbol, mark_look(:tracked, true), "tracked"))
+    entries.push((Mark.fresh.symbol, mark_look(:fresh, true), "maybe"))
+  }
+
+  entries.extend([
     ("→", look(bare, :absent, true), "downhill"),
     ("⇒", look(dam, :absent, true), "dam"),
     ("Ω", look(bare, :absent, true), "vent"),
     ("₁₂", look(bare, :absent, true), "age"),
-  ]
-  entries.flat_map(((mark, colors, name)) => {
-    runs: List<Run> = [Run { text: mark, style: colors.style() }, Run { text: " {name}   " }]
+  ])
+
+  gap = if layer == :flames { "  " } else { " " }
+  symbols = entries.flat_map(((mark, colors, name)) => {
+    runs: List<Run> = [Run { text: mark, style: colors.style() }, Run { text: " {name}{gap}" }]
     runs
   })
+
+  symbols + [Run { text: "p", style: Style { bold: true } }, Run { text: " pencil" }]
 }

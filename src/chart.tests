@@ -28,9 +28,9 @@ test "by night the map has the flames as they are, and the age of the ground" {
 }
 
 // The rows of the map, as a terminal with these colors shows them.
-fn on_terminal(game: Game, palette: ColorSupport) -> List<List<Run>> {
+fn on_terminal(game: Game, palette: ColorSupport, layer: Layer = :flames) -> List<List<Run>> {
   var frame = Frame.new((width, grid.rows))
-  draw(edit frame, 0, 0, game, palette)
+  draw(edit frame, 0, 0, game, palette, layer)
   frame.runs().map(runs => {
     var pane = tui.Pane.new(width + 1, 1, 0)
     _ = pane.push(tui.format_runs(runs, palette))
@@ -40,10 +40,11 @@ fn on_terminal(game: Game, palette: ColorSupport) -> List<List<Run>> {
 
 test "no symbol or age vanishes into its background, however few colors there are" {
   palette: ColorSupport = each(:ansi16, :ansi256, :true_color)
+  layer: Layer = each(:flames, :pencil)
   var game = route.challenge(1).game
   for _ in 0..light.cycle_turns {
     game.act(:wait)
-    for runs in on_terminal(game, palette) {
+    for runs in on_terminal(game, palette, layer) {
       for run in runs {
         expect run.text.is_blank() or run.style.color != run.style.background
       }
@@ -104,5 +105,35 @@ test "a live flame and a remembered one differ in any palette, and match the leg
 
 test "the legend names each symbol" {
   expect legend().map(run => run.text).join("").trim()
-    == "▲ flame   ▴ guttering   ▷ old flame   → downhill   ⇒ dam   Ω vent   ₁₂ age"
+    == "▲ flame  ▴ guttering  ▷ old flame  → downhill  ⇒ dam  Ω vent  ₁₂ age  p pencil"
+  expect legend(:pencil).map(run => run.text).join("").trim()
+    == "▲ flame ▴ guttering ! tracked ? maybe → downhill ⇒ dam Ω vent ₁₂ age p pencil"
+}
+
+// The style that a terminal with these colors gives this look.
+fn as_shown(paints: Look, palette: ColorSupport) -> Style {
+  var pane = tui.Pane.new(2, 1, 0)
+  _ = pane.push(tui.format_runs([Run { text: "x", style: paints.style() }], palette))
+  style_of(pane.row(0), "x")
+}
+
+test "in any palette, a mark has neither color of any flame, and differs by day and night" {
+  palette: ColorSupport = each(:ansi16, :ansi256, :true_color)
+  mark = each(Mark.all)
+  (by_day, by_night) =
+    (as_shown(mark_look(mark, true), palette), as_shown(mark_look(mark, false), palette))
+  expect by_day.background != by_night.background
+
+  paints = flame_look(each(:burning, :guttering), each(true, false)) else panic("it's a flame")
+  flame = as_shown(paints, palette)
+  for style in [by_day, by_night] {
+    expect style.color != flame.color and style.background != flame.background
+  }
+}
+
+test "the pencil shows a mark over a dam underlined, and in the legend's colors" {
+  runs = on_terminal(route.challenge(0).game, :true_color, :pencil)
+  expect style_of(runs[13], "?") == style_of(legend(:pencil), "?")
+  expect style_of(runs[13], "!") == style_of(legend(:pencil), "!")
+  expect runs[12].any(run => run.text == "!" and run.style.underline)
 }

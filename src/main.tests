@@ -39,11 +39,13 @@ test "it says so if there's no terminal" {
 }
 
 // What the terminal showed just before the program gave it back.
-fn last_screen() -> Text {
+fn last_frame() -> tui.Frame {
   var pane = tui.Pane.new(u16(Terminal.columns), u16(Terminal.rows), 0)
   _ = pane.push(Stdout.out.cut_bytes("\x1b[?1049l").0)
-  pane.frame(0).text()
+  pane.frame(0)
 }
+
+fn last_screen() -> Text { last_frame().text() }
 
 test "on a terminal, a held key stops at the warning, which stays on the screen" {
   run_as_written()
@@ -186,4 +188,59 @@ test "the longest crater numbers leave the key help whole" {
   seed = each(Int.max_value(), Int.min_value())
   bottom = screen_after(seed, []).lines()[23].words().list().join(" ")
   expect bottom == "arrows walk Space waits n new crater ? help q quits #{seed}"
+}
+
+// The last screen, once these keys have been pressed one at a time on crater 0.
+fn on_crater_0(keys: Str) -> tui.Frame {
+  Stdout.out.clear()
+  _ = screen_after(0, one_at_a_time(keys))
+  last_frame()
+}
+
+// A row of the map from this column on, as its symbols without their ages.
+fn symbols(frame: tui.Frame, row: Int, from: Int = 0) -> Text {
+  line = frame.text().lines()[1 + row].pad_end(80).char_list()
+  List.filled_by(26 - from, i => "{line[1 + 3 * (from + i)]}").join("")
+}
+
+fn ages(frame: tui.Frame) -> List<List<Char>> {
+  frame.text().lines()[1..20].map(line => line.char_list().filter(c => c is '₀'..='₉'))
+}
+
+fn is_underlined(frame: tui.Frame, row: Int, column: Int) -> Bool {
+  styles = frame.runs()[1 + row].flat_map(run => List.filled(run.text.char_count(), run.style))
+  styles[1 + 3 * column].underline
+}
+
+test "p shows the marks in lit cells in place of old flames, and changes nothing else" {
+  (first, penciled) = (on_crater_0(""), on_crater_0("p"))
+  expect symbols(first, 13).starts_with("→▷▷→→→→↑")
+  expect symbols(penciled, 13).starts_with("→???!!!↑")
+  expect ages(penciled) == ages(first) and penciled.text().contains("140 turns left")
+  expect symbols(penciled, 11).starts_with("→→→→→→→·⇑⇑")
+  expect symbols(first, 11, from: 8).starts_with("△")
+  expect symbols(penciled, 12, from: 8).starts_with("!") and is_underlined(penciled, 12, 8)
+  expect symbols(penciled, 9, from: 19).starts_with("▲▲▲Ω")
+  expect on_crater_0("pP").runs() == first.runs()
+  expect on_crater_0("pr").runs() == penciled.runs()
+}
+
+test "a flame that her map's slopes didn't lead to has no mark" {
+  frame = on_crater_0("p")
+  expect symbols(frame, 7, from: 13).starts_with("↓")
+  expect symbols(frame, 12, from: 13).starts_with("·")
+}
+
+test "the marks creep and are rubbed out, whether they're shown or not" {
+  expect symbols(on_crater_0("p    "), 13).starts_with("→?????!!→")
+  above_vent = on_crater_0("dsssp")
+  expect symbols(above_vent, 13).starts_with("→Ω????!!→")
+  expect on_crater_0("pdsss").runs() == above_vent.runs()
+}
+
+test "p ends a flinch, but doesn't make the next repeat a first press" {
+  (more, stops) = each(("d", true), ("dp\r", false), ("dp\rd", true))
+  screen = on_crater_0(toward_dams + "dddddd" + more).text()
+  expect screen.contains("122 turns left") and screen.contains("♥♥♥")
+  expect screen.contains("You stop short of a dam.") == stops
 }

@@ -69,7 +69,7 @@ pub fn heat_line(heat: Heat) -> List<Run> {
 }
 
 // What just happened, or else what she can and can't trust here.
-pub fn news(state: Game) -> List<Run> {
+pub fn news(state: Game, shows_marks: Bool = false) -> List<Run> {
   report = state.report
   var runs = List<Run>()
   if report.is_blocked { runs.push(Run { text: "You can't go that way. " }) }
@@ -92,14 +92,15 @@ pub fn news(state: Game) -> List<Run> {
 
   if not runs.is_empty() or state.outcome() is not none { return runs }
   is_lit = state.memory.is_lit(state.position)
-  [Run { text: advice(is_lit, crater.turns_to_creep(state.memory.time)) }]
+  [Run { text: advice(is_lit, shows_marks, crater.turns_to_creep(state.memory.time)) }]
 }
 
 // If the sulfur has just crept, the odd turn in an age was a creep.
-table advice(is_lit: Bool, turns_to_creep: Int) -> Str {
-  true  | 1 => "The flames are a memory. They've moved half their age in arrows, rounded down."
-  true  | _ => "The flames are a memory. They've moved half their age in arrows, rounded up."
-  false | _ => "The ground is a memory. New dams have grown where sulfur has hardened."
+table advice(is_lit: Bool, shows_marks: Bool, turns_to_creep: Int) -> Str {
+  true  | true | _ => "The pencil is a guess. ! is a flame you've tracked, and ? may be fresh sulfur."
+  true  | _    | 1 => "The flames are a memory. They've moved half their age in arrows, rounded down."
+  true  | _    | _ => "The flames are a memory. They've moved half their age in arrows, rounded up."
+  false | _    | _ => "The ground is a memory. New dams have grown where sulfur has hardened."
 }
 
 pub fn verdict(state: Game, outcome: Outcome) -> List<Run> {

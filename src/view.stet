@@ -146,6 +146,7 @@ fn press(edit app: App, key: Key, fits: Bool) {
 fn run_command(edit app: App, key: Key) {
   match key {
     :char('?') => app.mode = :briefing
+    :char('p') => app.shows_pencil = not app.shows_pencil
     :char('r') => app.restart(app.seed)
     :char('n') => app.restart(none)
     else => {}
@@ -195,7 +196,8 @@ fn key_help(app: App) -> List<Run> {
 fn draw_game(edit frame: Frame, app: App, palette: ColorSupport) {
   frame.put_row(1, 0, status.clock(app.game))
   put_right(edit frame, 0, status.kit(app.game))
-  chart.draw(edit frame, 1, 1, app.game, palette)
+  layer: chart.Layer = if app.shows_pencil { :pencil } else { :flames }
+  chart.draw(edit frame, 1, 1, app.game, palette, layer)
 
   first_line = if app.game.outcome() is some(outcome) {
     status.verdict(app.game, outcome)
@@ -203,7 +205,12 @@ fn draw_game(edit frame: Frame, app: App, palette: ColorSupport) {
     status.heat_line(app.game.heat())
   }
 
-  lines = [first_line, status.news(app.game), chart.legend(), key_help(app)]
+  lines = [
+    first_line,
+    status.news(app.game, shows_marks: layer != :flames),
+    chart.legend(layer),
+    key_help(app),
+  ]
   for i, line in lines { frame.put_row(1, 1 + grid.rows + i, line) }
   put_right(edit frame, screen_rows - 1, status.hint("#{app.seed}"))
 }

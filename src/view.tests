@@ -448,3 +448,37 @@ test "every bottom line is whole, and apart from a whole number of any length" {
     expect bottom_row(seed, game, keys).words().list().join(" ") == "{line} #{seed}"
   }
 }
+
+test "the pencil is off at first, and stays as it's set through r and n" {
+  (keys, is_on) = each(("", false), ("p", true), ("pP", false))
+  restart = each("r", "n")
+  if restart == "n" { Random.below.answer_next(7) }
+  (app, text) = after_typing(keys + restart)
+  expect app.restarts == 1 and text.contains("The pencil is a guess.") == is_on
+}
+
+test "p takes no turn, and works once the game is over" {
+  keys = each("", "d", ".".repeat(140))
+  (before, after) = (after_typing(keys), after_typing("{keys}p"))
+  expect after.0.game == before.0.game and after.1.contains("! tracked")
+  expect before.1.contains("p pencil") and after.1.contains("p pencil")
+}
+
+test "p only closes the briefing or the question, and does nothing in a small window" {
+  expect not after_typing(each("?p", "dqp")).0.shows_pencil
+
+  var player = Player()
+  _ = player.press("\r")
+  player.session.resize((60, 20))
+  _ = player.press("p")
+  expect not player.app.shows_pencil
+}
+
+test "a mark never stops her" {
+  var player = Player(0)
+  _ = player.type_slowly("\rpdsssd")
+  below = player.app.game.position + grid.columns
+  expect player.app.game.pencil.marks[below] is not none
+  _ = player.type_slowly("s")
+  expect player.app.game.position == below
+}
