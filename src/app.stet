@@ -5,7 +5,7 @@ import ./memory { Memory }
 import ./route
 
 // Giving up a game in progress has to be confirmed, since q is beside W and A.
-pub type Mode = briefing | playing | quitting
+pub type Mode = briefing | playing | looking_ahead(turns: Size) | quitting
 
 pub type App {
   pub readonly seed: Int,

@@ -9,8 +9,17 @@ import ./pencil { Mark }
 const cell_width = 3
 pub const width = grid.columns * cell_width
 
-// How the fire is shown. The pencil's marks replace her old flames.
-pub type Layer = flames | pencil
+// How the fire is shown. The pencil's marks replace her old flames, and when she looks some turns
+// ahead, the live ones too.
+pub type Layer = flames | pencil | ahead(Size)
+
+fn Layer.shows_marks(self, is_lit: Bool) -> Bool {
+  match self {
+    :flames => false
+    :pencil => is_lit
+    :ahead(_) => true
+  }
+}
 
 // What's drawn in a cell of rock.
 data Contents { ground: Ground, flame: Flame = :absent, mark: Mark? = none }
@@ -194,11 +203,12 @@ pub fn draw(
   palette: ColorSupport,
   layer: Layer = :flames,
 ) {
+  marks = game.pencil.ahead(game.memory, if layer is :ahead(turns) { turns } else { 0 }).marks
   for cell in 0..grid.cell_count {
     (x, y) = (left + grid.column(cell) * cell_width, top + grid.row(cell))
     if game.memory.sightings[cell].ground is some(ground) {
-      contents = if layer == :pencil and game.memory.is_lit(cell) {
-        Contents { ground, mark: game.pencil.marks[cell] }
+      contents = if layer.shows_marks(game.memory.is_lit(cell)) {
+        Contents { ground, mark: marks[cell] }
       } else {
         Contents { ground, flame: game.memory.sightings[cell].flame }
       }

@@ -40,7 +40,7 @@ fn on_terminal(game: Game, palette: ColorSupport, layer: Layer = :flames) -> Lis
 
 test "no symbol or age vanishes into its background, however few colors there are" {
   palette: ColorSupport = each(:ansi16, :ansi256, :true_color)
-  layer: Layer = each(:flames, :pencil)
+  layer: Layer = each(:flames, :pencil, :ahead(3))
   var game = route.challenge(1).game
   for _ in 0..light.cycle_turns {
     game.act(:wait)

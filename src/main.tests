@@ -244,3 +244,45 @@ test "p ends a flinch, but doesn't make the next repeat a first press" {
   expect screen.contains("122 turns left") and screen.contains("♥♥♥")
   expect screen.contains("You stop short of a dam.") == stops
 }
+
+fn bottom_line(frame: tui.Frame) -> Text { frame.text().lines()[23].trim() }
+
+test "a digit shows the marks that many turns from now, and another key comes back" {
+  one = on_crater_0("1")
+  expect bottom_line(one).starts_with("Looking 1 turn ahead.")
+  expect symbols(one, 13).starts_with("→???!!!↑") and symbols(one, 9, from: 19).starts_with("!!!Ω")
+
+  two = on_crater_0("12")
+  expect bottom_line(two).starts_with("Looking 2 turns ahead.")
+  expect symbols(two, 13).starts_with("→????!!!→")
+  expect symbols(two, 9, from: 18).starts_with("!!!←?")
+  expect symbols(on_crater_0("129"), 13).starts_with("→???????→")
+  expect on_crater_0("129d").runs() == on_crater_0("").runs()
+}
+
+test "at dusk the pencil leaves dark cells alone, and a look ahead marks them too" {
+  keys = toward_dams + "ddddddp"
+  present = on_crater_0(keys)
+  expect symbols(present, 13).starts_with("→▲▲→→▲→▴?→")
+  expect symbols(on_crater_0(keys + "2"), 13).starts_with("→?!!→!!→!?")
+  expect on_crater_0(keys + "2p").runs() == present.runs()
+}
+
+test "a look ahead keeps the present heat and time" {
+  screen = on_crater_0("dsssd3").text()
+  expect screen.contains("HEAT on 1 side") and screen.contains("135 turns left")
+}
+
+test "during a look ahead, q asks and y quits" {
+  run_as_written()
+  Env.arguments = ["--seed", "0"]
+  for i, key in "\rdsssd3qy\x03".char_list() { Stdin.after(1s * (i + 1), "{key}") }
+  expect main() == 0 and last_screen().contains("Give up this game?")
+}
+
+test "the key that comes back from a look ahead counts toward a repeat" {
+  (more, stops) = each(("d", false), ("dd", true))
+  screen = on_crater_0(toward_dams + "dddddd 2" + more).text()
+  expect screen.contains("121 turns left") and screen.contains("♥♥♥")
+  expect screen.contains("You stop short of a dam.") == stops and not screen.contains("Looking")
+}

@@ -39,9 +39,19 @@ fn Pencil.after_creep(self, map: Memory) -> Pencil {
   Pencil { ..self, marks }
 }
 
+// The marks as they would be after so many more turns of creeping along the slopes of this map.
+pub fn Pencil.ahead(self, map: Memory, turns: Size) -> Pencil {
+  var future = self
+  for time in map.time..map.time + turns {
+    if crater.turns_to_creep(time) == 1 { future = future.after_creep(map) }
+  }
+
+  future
+}
+
 // The marks after a turn, given her map from before it and after it.
 pub fn Pencil.after_turn(self, before: Memory, now: Memory) -> Pencil {
-  var next = if crater.turns_to_creep(before.time) == 1 { @after_creep(before) } else { self }
+  var next = @ahead(before, 1)
   for cell in 0..cell_count {
     if not now.is_lit(cell) {
       next.marks[cell] = if now.sightings[cell].flame == :absent { none } else { :tracked }

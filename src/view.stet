@@ -2,7 +2,7 @@
 import colors { ColorSupport }
 import extra/term_ui as ui
 import extra/tui { Frame, Key, Run }
-import ./app { App }
+import ./app { App, Mode }
 import ./briefing
 import ./chart
 import ./game { Action }
@@ -24,6 +24,11 @@ table action_for(key: Key) -> Action? {
   :left or :char('a') or :char('h')  => :walk(:west)
   :char(' ') or :char('.')           => :wait
   else                               => none
+}
+
+fn look_ahead_for(key: Key) -> Mode? {
+  :char(digit) = key else return none
+  if digit is '1'..='9' { :looking_ahead(Int(digit) - Int('0')) } else { none }
 }
 
 fn without_caps(key: Key) -> Key {
@@ -135,10 +140,12 @@ fn press(edit app: App, key: Key, fits: Bool) {
 
   if key == :char('y') and app.mode == :quitting { ui.quit() }
 
-  // Any other key only closes the question about quitting, or a briefing that could be read.
+  // Any other key only closes the question about quitting, or a briefing or a look ahead that could
+  // be read. But a digit looks ahead afresh.
   match app.mode {
     :quitting => app.mode = :playing
     :briefing => if fits { app.mode = :playing }
+    :looking_ahead(_) => if fits { app.mode = look_ahead_for(key) else :playing }
     :playing => if fits { run_command(edit app, key) }
   }
 }
@@ -149,7 +156,7 @@ fn run_command(edit app: App, key: Key) {
     :char('p') => app.shows_pencil = not app.shows_pencil
     :char('r') => app.restart(app.seed)
     :char('n') => app.restart(none)
-    else => {}
+    else => app.mode = look_ahead_for(key) else :playing
   }
 }
 
@@ -173,6 +180,12 @@ fn screen(app: App, palette: ColorSupport) -> Frame {
 fn key_help(app: App) -> List<Run> {
   if app.mode == :quitting { return status.warning(quit_question) }
 
+  if app.mode is :looking_ahead(turns) {
+    return status.warning(
+      "Looking {turns.with_noun("turn", "turns")} ahead. Press Enter to come back."
+    )
+  }
+
   if app.flinch is some(action) {
     if app.game.heat().threatens(action) {
       return status.warning("You flinch from the heat. Press Enter to do it anyway.")
@@ -193,10 +206,15 @@ fn key_help(app: App) -> List<Run> {
   status.hint("{walk}{restart}? help  q quits")
 }
 
+fn layer_for(app: App) -> chart.Layer {
+  if app.mode is :looking_ahead(turns) { return :ahead(turns) }
+  if app.shows_pencil { :pencil } else { :flames }
+}
+
 fn draw_game(edit frame: Frame, app: App, palette: ColorSupport) {
   frame.put_row(1, 0, status.clock(app.game))
   put_right(edit frame, 0, status.kit(app.game))
-  layer: chart.Layer = if app.shows_pencil { :pencil } else { :flames }
+  layer = layer_for(app)
   chart.draw(edit frame, 1, 1, app.game, palette, layer)
 
   first_line = if app.game.outcome() is some(outcome) {

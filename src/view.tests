@@ -227,7 +227,7 @@ test "a key that's held to close the briefing or a question doesn't go on into t
   var player = two_steps_from_a_flame()
   _ = player.type_slowly("w")
   warned = player.app.game
-  _ = player.type_slowly(each("?w", "qw"))
+  _ = player.type_slowly(each("?w", "qw", "2w", "p"))
   _ = player.keep_holding("w", 500ms)
   expect player.app.game == warned
 }
@@ -248,7 +248,7 @@ test "Enter insists only straight after a flinch, so holding it to close a page 
   var player = two_steps_from_a_flame()
   _ = player.press("w")
   warned = player.app.game
-  _ = player.press(each("", "w?", "wq", "wz"))
+  _ = player.press(each("", "w?", "wq", "wz", "wp", "w2"))
   _ = player.keep_holding("\r", 500ms)
   expect player.app.game == warned
 }
@@ -319,6 +319,8 @@ table Tap | key: Str {
   enter   | "\r"
   help    | "?"
   quit    | "q"
+  pencil  | "p"
+  look    | "2"
 }
 
 table Window | size: (Int, Int) {
@@ -410,7 +412,7 @@ test "a held key stops at a dam under a letter or a flame, and the heat's line c
 }
 
 test "every capital does what its small letter does, on every page and after that letter" {
-  (start, _) = after_typing(each("", "?", "d", "dq", ".".repeat(140)))
+  (start, _) = after_typing(each("", "?", "d", "dq", "2", ".".repeat(140)))
   for code in 0..26 {
     (small, capital) = ("{Char(u8('a' + code))}", "{Char(u8('A' + code))}")
     results = [small + small, capital + capital, small + capital].map(keys => {
@@ -438,6 +440,7 @@ test "every bottom line is whole, and apart from a whole number of any length" {
     ("", "arrows walk Space waits n new crater ? help q quits"),
     ("d", "arrows walk Space waits ? help q quits"),
     ("dq", "Give up this game? Press y to quit, or Space to go on."),
+    ("9", "Looking 9 turns ahead. Press Enter to come back."),
     ("dsssds", "You flinch from the heat. Press Enter to do it anyway."),
     ("dddddssaaaaaddddddd", "You stop short of a dam. Press Enter to go on anyway."),
     (".".repeat(140), "r same crater again n new crater ? help q quits"),
@@ -481,4 +484,32 @@ test "a mark never stops her" {
   expect player.app.game.pencil.marks[below] is not none
   _ = player.type_slowly("s")
   expect player.app.game.position == below
+}
+
+test "any key but a digit or q only comes back from looking ahead" {
+  (present, screen) = after_typing(each("", "pd", ".".repeat(140)))
+  for key in "0dw.?prny \r\t".char_list().map(c => "{c}") + ["\x1b[C"] {
+    var player = Player { app: present, session: ui.Session.new((80, 24)) }
+    expect player.press("35").lines()[23].trim().starts_with("Looking 5 turns ahead.")
+    expect player.press(key) == screen and player.app.game == present.game
+  }
+}
+
+test "a digit only closes the briefing or the question" {
+  expect after_typing(each("?2", "dq2", "d2qz")).0.mode == :playing
+}
+
+test "while the window is too small, no key starts, changes or ends a look ahead" {
+  var player = Player()
+  before = player.press(each("\r", "\r2"))
+  player.session.resize((60, 20))
+  _ = player.press(each("3", "d"))
+  player.session.resize((80, 24))
+  expect player.press("") == before
+}
+
+test "a look ahead has the heat line, so it counts as showing the warning" {
+  var player = among_flames()
+  expect player.press("d2").contains("HEAT on 2 sides")
+  expect player.press_after(100ms, "zw").contains("Blue fire burns you!")
 }
