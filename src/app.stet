@@ -1,16 +1,17 @@
 // The state of the program, and what the player can do to it.
+import ./briefing { Page }
 import ./game { Action, Game }
 import ./grid { Cell }
 import ./memory { Memory }
 import ./route
 
 // Giving up a game in progress has to be confirmed, since q is beside W and A.
-pub type Mode = briefing | playing | looking_ahead(turns: Size) | quitting
+pub type Mode = briefing(Page) | playing | looking_ahead(turns: Size) | quitting
 
 pub type App {
   pub readonly seed: Int,
   pub readonly game: Game,
-  pub mode: Mode = :briefing,
+  pub mode: Mode = :briefing(:rules),
   pub shows_pencil: Bool = false,
   pub readonly last_action: Action? = none,  // of the latest key that had one, played or not
   pub readonly flinch: Action? = none,  // what the latest key would have done, but for the risk

@@ -1,7 +1,9 @@
-// The page that explains the game.
+// The pages that explain the game.
 import extra/tui { Frame, Style }
 
 const capitals = ascii_set_where(c => c is 'A'..='Z' | ' ')
+
+pub type Page = rules | pencil
 
 const rules = """
   Fetch your five instruments (S T G M C) and get out at X before the fifth
@@ -27,10 +29,34 @@ const rules = """
   Arrows, WASD or HJKL walk. Space waits. ? shows this page, and q quits.
   """
 
-pub fn draw(edit frame: Frame) {
+const pencil_rules = """
+  THE PENCIL tracks the flames for you, shown or not. p turns it on and off.
+  While it's on, a lit cell shows its mark, or else its ground, and no old
+  flame. Ages don't change. ! is a flame that you saw and have tracked since,
+  and ? is where fresh sulfur may be. An underlined mark covers a dam, and an
+  underlined letter in the light covers a dam or a mark.
+
+  MARKS creep when the sulfur does, one cell along the arrows on your map,
+  even under a vent or a letter. Then every vent gets a ?. Where marks meet,
+  ! wins, and none ever hardens. A dark cell gets ! if you see a flame there,
+  and else loses its mark. Cool air rubs out the four marks beside you if no
+  side is hot, and your own unless there's heat underfoot.
+
+  GUESSES can be wrong. A mark may have no flame, and it never stops you. A
+  flame that an unseen dam has turned aside may have no mark. Trust the heat.
+
+  LOOK AHEAD with a digit from 1 to 9, whether the pencil is on or off. Every
+  cell, even a dark one, then shows the marks as they'd be after that many
+  turns of creeping on your map. The light, the ages and the heat stay as they
+  are now. Another digit counts from now again, q quits as ever, and any other
+  key only comes back. Neither p nor a digit takes a turn.
+  """
+
+pub fn draw(edit frame: Frame, page: Page) {
   frame.put(2, 0, "BLUE FIRE,", Style { color: :rgb(90, 140, 255), bold: true })
   frame.put(13, 0, "GRAY GROUND", Style { color: :rgb(160, 160, 160), bold: true })
-  for i, line in rules.lines() {
+  text = if page == :rules { rules } else { pencil_rules }
+  for i, line in text.lines() {
     frame.put(2, 2 + i, line, Style {})
 
     // The capitals that open a paragraph are its heading.
@@ -39,4 +65,7 @@ pub fn draw(edit frame: Frame) {
   }
 
   frame.put(2, frame.rows - 1, " Press any key to go to the crater. ", Style { reverse: true })
+  if page == :rules {
+    frame.put(39, frame.rows - 1, "Or press ? to read about the pencil.", Style { bold: true })
+  }
 }

@@ -46,7 +46,7 @@ pub fn show(edit app: App, palette: ColorSupport = :true_color) {
       true
     })
 
-    if fits and app.mode != :briefing { note_when_shown(edit app) }
+    if fits and app.mode is not :briefing(_) { note_when_shown(edit app) }
 
     if fits {
       ui.canvas((edit frame) => {
@@ -141,10 +141,11 @@ fn press(edit app: App, key: Key, fits: Bool) {
   if key == :char('y') and app.mode == :quitting { ui.quit() }
 
   // Any other key only closes the question about quitting, or a briefing or a look ahead that could
-  // be read. But a digit looks ahead afresh.
+  // be read. But ? turns the briefing's first page, and a digit looks ahead afresh.
   match app.mode {
     :quitting => app.mode = :playing
-    :briefing => if fits { app.mode = :playing }
+    :briefing(:rules) if key == :char('?') => if fits { app.mode = :briefing(:pencil) }
+    :briefing(_) => if fits { app.mode = :playing }
     :looking_ahead(_) => if fits { app.mode = look_ahead_for(key) else :playing }
     :playing => if fits { run_command(edit app, key) }
   }
@@ -152,7 +153,7 @@ fn press(edit app: App, key: Key, fits: Bool) {
 
 fn run_command(edit app: App, key: Key) {
   match key {
-    :char('?') => app.mode = :briefing
+    :char('?') => app.mode = :briefing(:rules)
     :char('p') => app.shows_pencil = not app.shows_pencil
     :char('r') => app.restart(app.seed)
     :char('n') => app.restart(none)
@@ -167,8 +168,8 @@ fn notice_when_small(app: App) -> Text {
 
 fn screen(app: App, palette: ColorSupport) -> Frame {
   var frame = Frame.new((screen_columns, screen_rows))
-  if app.mode == :briefing {
-    briefing.draw(edit frame)
+  if app.mode is :briefing(page) {
+    briefing.draw(edit frame, page)
   } else {
     draw_game(edit frame, app, palette)
   }

@@ -121,6 +121,16 @@ test "the briefing comes first and at ?, and the key that closes it takes no tur
   expect player.press("d").contains("139 turns left")
 }
 
+test "? turns to the briefing's second page, which any key closes without taking a turn" {
+  var player = Player()
+  expect player.press("").contains("Or press ? to read about the pencil.")
+  page = player.press("?")
+  expect page.lines()[2].trim().starts_with("THE PENCIL") and page.contains("LOOK AHEAD")
+  expect page.contains("Neither p nor a digit takes a turn.") and page.contains("Press any key")
+  expect player.press(each("d", "?", "p", "2", "n", "\r")) == after_typing("").1
+  expect player.press("?").contains("Or press ? to read about the pencil.")
+}
+
 test "the briefing says how far an old flame has moved" {
   var player = Player()
   page = player.press("").lines().map(line => line.trim()).join(" ")
@@ -143,7 +153,7 @@ test "a finger that lands on q, and stays there, doesn't end a game" {
 }
 
 test "no one key ends a game in progress when it's held, on any page and in any window" {
-  started = after_typing(each("d", "d?")).0
+  started = after_typing(each("d", "d?", "d??", "d2")).0
   size = each((80, 24), (60, 20))
   for code in 32..127 {
     var player = Player { app: started, session: ui.Session.new(size) }
@@ -227,7 +237,7 @@ test "a key that's held to close the briefing or a question doesn't go on into t
   var player = two_steps_from_a_flame()
   _ = player.type_slowly("w")
   warned = player.app.game
-  _ = player.type_slowly(each("?w", "qw", "2w", "p"))
+  _ = player.type_slowly(each("?w", "??w", "qw", "2w", "p"))
   _ = player.keep_holding("w", 500ms)
   expect player.app.game == warned
 }
@@ -283,7 +293,7 @@ test "one press of q is enough before the first turn, and after the last" {
 
 test "while the window is too small, no key closes the briefing or changes the crater" {
   var player = Player()
-  _ = player.press(each("", "\r"))
+  _ = player.press(each("", "?", "\r"))
   before = player.press("")
   player.session.resize((60, 20))
   expect player.press(each("d", " ", "?", "n")).contains("Make the window at least 80 by 24")
@@ -352,7 +362,7 @@ test "steps and waits that nothing threatens can be typed ahead" {
 test "time that passes with the warning off the screen doesn't count as showing it" {
   var player = among_flames()
   if each(true, false) {
-    _ = player.press("d?")
+    _ = player.press(each("d?", "d??"))
     _ = player.press_after(1s, "z")
   } else {
     _ = player.press("d")
@@ -412,7 +422,7 @@ test "a held key stops at a dam under a letter or a flame, and the heat's line c
 }
 
 test "every capital does what its small letter does, on every page and after that letter" {
-  (start, _) = after_typing(each("", "?", "d", "dq", "2", ".".repeat(140)))
+  (start, _) = after_typing(each("", "?", "??", "d", "dq", "2", ".".repeat(140)))
   for code in 0..26 {
     (small, capital) = ("{Char(u8('a' + code))}", "{Char(u8('A' + code))}")
     results = [small + small, capital + capital, small + capital].map(keys => {
@@ -468,7 +478,7 @@ test "p takes no turn, and works once the game is over" {
 }
 
 test "p only closes the briefing or the question, and does nothing in a small window" {
-  expect not after_typing(each("?p", "dqp")).0.shows_pencil
+  expect not after_typing(each("?p", "??p", "dqp")).0.shows_pencil
 
   var player = Player()
   _ = player.press("\r")
@@ -496,7 +506,7 @@ test "any key but a digit or q only comes back from looking ahead" {
 }
 
 test "a digit only closes the briefing or the question" {
-  expect after_typing(each("?2", "dq2", "d2qz")).0.mode == :playing
+  expect after_typing(each("?2", "??2", "dq2", "d2qz")).0.mode == :playing
 }
 
 test "while the window is too small, no key starts, changes or ends a look ahead" {
