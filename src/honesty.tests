@@ -8,6 +8,7 @@ import ./app { App }
 import ./game { Expedition, Game }
 import ./model { Model, Place, history, place_of, steps }
 import ./sketches { generated }
+import ./tally { Tally }
 import ./view
 
 // What a player reads in one cell of the map.
@@ -63,9 +64,15 @@ fn read_cell(glyphs: [(Char, Style)], colored: [(Char, Style)]) -> Reading {
 
   (symbol, style) = glyphs[0]
 
-  // A landmark has its own color, so the cell's is behind the age.
+  // A landmark or a mark has its own color, so the cell's is behind the age.
   background = colored[1].1.background
-  expect is_landmark(symbol) or colored[0].1.background == background
+  if symbol is '!' | '?' {
+    expect shade_of(colored[0].1.background) == Shade { hue: :gray, is_pale: glyphs[1].1.reverse }
+    expect style.reverse == glyphs[1].1.reverse
+  } else {
+    expect is_landmark(symbol) or colored[0].1.background == background
+  }
+
   expect colored[0].1.underline == style.underline
   Reading {
     symbol,
@@ -135,6 +142,44 @@ fn check_cell(models: [Model], time: Int, place: Place, seen: Reading) {
   }
 
   expect seen.symbol == by_slope.char_list()[ground.way_down(place) else 4]
+}
+
+// A cell that the pencil draws has the age and the light that it had, and its mark or its ground.
+fn check_penciled_cell(ground: Model, place: Place, mark: Char?, plain: Reading, seen: Reading) {
+  layers = ground.layers.get(place) else 0
+  is_dam = layers >= 2
+  by_slope = if is_dam { "⇑⇒⇓⇐#" } else if ground.vents.has(place) { "ΩΩΩΩΩ" } else { "↑→↓←·" }
+  (symbol, is_underlined) = if is_landmark(plain.symbol) {
+    (plain.symbol, mark is not none or is_dam)
+  } else {
+    (mark else by_slope.char_list()[ground.way_down(place) else 4], mark is not none and is_dam)
+  }
+
+  shade = Shade { hue: [Hue.gray, :faint_yellow, :yellow][min(layers, 2)], is_pale: plain.is_lit }
+  expect seen == Reading { ..plain, symbol, is_underlined, shade }
+}
+
+// Turns the pencil on, looks some turns ahead, and comes back to the `plain` screen.
+fn Player.check_pencil(edit self, models: [Model], tally: Tally, turns: Int, plain: Screen) {
+  (rock, game) = (models[0].rock.keys(), @app.game)
+  for (key, ahead) in [("p", 0), ("{turns}"[..], turns)] {
+    @session.send_keys(key)
+    screen = @read_screen(rock)
+    expect screen.top_line == plain.top_line and screen.warning == plain.warning
+    marks = tally.ahead(models[0].vents.keys(), ahead)
+    for place, seen in screen.map {
+      was = plain.map[place]
+      if was.is_lit or ahead > 0 {
+        ground = models[if was.is_lit { tally.time } else { tally.time - was.age }]
+        check_penciled_cell(ground, place, marks.get(place), was, seen)
+      } else {
+        expect seen == was
+      }
+    }
+  }
+
+  @session.send_keys("\rp")
+  expect @app.game == game
 }
 
 // The model's own account of her trip. `marks` has the instruments that are left.
@@ -229,9 +274,14 @@ fn wander(edit rng: Rng, expedition: Expedition) -> List<Text> {
 
   player.session.send_keys("\r")
   var screen = player.read_screen(rock), met = List<Text>(), last_choice: Int? = none
+  var tally = Tally(models, trip.here)
   loop {
     check_trip(models, trip, screen)
     for place, seen in screen.map { check_cell(models, trip.time, place, seen) }
+    if trip.time % 5 == 0 or trip.ending() is not none {
+      player.check_pencil(models, tally, 1 + trip.time % 9, screen)
+    }
+
     if trip.ending() is some(words) {
       expect screen.warning.starts_with(words)
       return met + [words]
@@ -263,6 +313,8 @@ fn wander(edit rng: Rng, expedition: Expedition) -> List<Text> {
     is_mapped_dam = to != here and not screen.map[to].is_lit and remembered >= 2
     is_found = trip.marks.swap_remove(to) is not none
     (trip.time, trip.here) = (trip.time + 1, to)
+    tally.watch(models)
+    tally.feel(models, to)
     if is_burned or falls {
       trip.injuries += 1
       met.push(if falls { "fall" } else { "burn" })
