@@ -114,6 +114,15 @@ table mark_look(mark: Mark, is_lit: Bool) -> Look {
   :fresh   | false => Look { back: Paint(60, 60, 60), ink: Paint(235, 175, 95) }
 }
 
+// A mark is never blue or violet as a flame is, and it shows the light as rock does.
+claim every mark: Mark, is_lit: Bool {
+  paints = mark_look(mark, is_lit)
+  paints.back.is_pale() == is_lit
+    and paints.ink.is_pale() == not is_lit
+    and paints.back.blue == paints.back.green
+    and paints.ink.blue <= paints.ink.green
+}
+
 // What's on the map whatever the light, and its style.
 fn landmark(game: Game, cell: Cell) -> (Str, Style)? {
   if cell == game.position {

@@ -49,6 +49,7 @@ pub type Game {
 }
   claim @memory.is_up_to_date(@crater) and @memory.is_dated()
   claim @injuries <= 3 and start_time <= @crater.time <= deadline
+  claim every vent in @crater.vents { @pencil.has_vent[vent.cell] }
 
 pub fn Heat.is_felt(self) -> Bool { @sides > 0 or @is_underfoot }
 
@@ -177,6 +178,76 @@ pub fn Game.heat(self) -> Heat {
   Heat { sides, is_underfoot: burns(@crater, next, @position) }
 }
 
+// Whether the coming turn leaves a blob in this cell that had no mark, or that got here by a creep
+// that her map's slope didn't show.
+spec fn Game.loses_track(self, cell: Cell) -> Bool {
+  any blob in @crater.blobs {
+    is_unmarked = @pencil.marks[blob.cell] is none
+    if (@crater.time + 1) % 2 == 0 {
+      blob.warmth > 0
+        and @crater.downhill(blob.cell) == cell
+        and (is_unmarked or not @memory.leads(blob.cell, cell))
+    } else {
+      blob.cell == cell and is_unmarked
+    }
+  }
+}
+
+// Cool air never rubs out the mark on a flame.
+proof fn flames_are_felt(game: Game, cell: Cell) {
+  require game.crater.is_aflame(cell) and game.crater.terrain[cell] is :rock(_)
+
+  claim if game.heat() returns warning {
+    (cell != game.position or warning.is_underfoot)
+      and (grid.distance(game.position, cell) != 1 or warning.sides > 0)
+  }
+
+  prove every direction: Direction {
+    if grid.is_step(game.position, direction, cell) { game.meets_flame(:walk(direction)) }
+  }
+
+  prove if grid.distance(game.position, cell) == 1 {
+    grid.is_step(game.position, :north, cell)
+      or grid.is_step(game.position, :east, cell)
+      or grid.is_step(game.position, :south, cell)
+      or grid.is_step(game.position, :west, cell)
+  }
+}
+
+// After a turn, a flame on the rock has no mark only in daylight, and only if it already had none
+// or has just strayed from her map's slopes. The first two requirements are claims of `Game.act`.
+pub proof fn flames_keep_their_marks(before: Game, after: Game, i: Size) {
+  require after.crater == before.crater.after_turn()
+  require after.pencil == before.pencil.after_turn(before.memory, after.memory)
+    .after_feeling(after.position, after.heat())
+  require i < after.crater.blobs.size
+
+  spec cell = after.crater.blobs[i].cell
+  claim if after.crater.terrain[cell] is :rock(_) and after.pencil.marks[cell] is none {
+    after.memory.is_lit(cell) and before.loses_track(cell)
+  }
+
+  if after.crater.terrain[cell] is :rock(_) {
+    flames_are_felt(after, cell)
+    spec watched = before.pencil.after_turn(before.memory, after.memory)
+    prove after.pencil.marks[cell] == watched.marks[cell]
+    if (before.crater.time + 1) % 2 == 0 {
+      spec moved = before.crater.blobs.filter(blob => blob.warmth > 0)
+      if i < moved.size {
+        spec source = moved[i]
+        prove before.crater.blobs.has(source) and source.warmth > 0
+        prove before.crater.downhill(source.cell) == cell
+        prove if before.pencil.marks[source.cell] is not none
+            and before.memory.leads(source.cell, cell) {
+          before.pencil.crept_mark(before.memory, cell) is not none
+        }
+      } else {
+        prove before.pencil.has_vent[cell]
+      }
+    }
+  }
+}
+
 // Plays one turn. No time passes if the way is blocked, or the game is over.
 pub fn Game.act(edit self, action: Action) {
   spec before = old self
@@ -211,6 +282,11 @@ pub fn Game.act(edit self, action: Action) {
 
   // Her memory of what's hidden is never secretly updated.
   claim @memory.keeps_hidden(before.memory)
+
+  // Her marks follow from her old ones, her map, where she is and the heat, and from nothing else.
+  claim if is_turn {
+    @pencil == before.pencil.after_turn(before.memory, @memory).after_feeling(@position, @heat())
+  }
 
   // She's burned just when she meets a flame.
   claim if is_turn { (@report.injury == :burn) == before.meets_flame(action) }

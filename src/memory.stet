@@ -88,8 +88,19 @@ fn after_look(before: Sighting, crater: Crater, cell: Cell) -> Sighting {
 
 pub fn Memory.is_lit(self, cell: Cell) -> Bool { light.is_lit(cell, @time) }
 
+// Whether her map's slope at `from` points to `to`. With no slope, a cell leads to itself.
+pub spec fn Memory.leads(self, from: Cell, to: Cell) -> Bool {
+  if @sightings[from].ground is some(ground) and ground.slope is some(way) {
+    grid.is_step(from, way, to)
+  } else {
+    to == from
+  }
+}
+
 // Where her map says that sulfur in this cell goes at a creep.
 pub fn Memory.downhill(self, cell: Cell) -> Cell {
+  claim every to: Cell { (result == to) == @leads(cell, to) }
+
   ground = @sightings[cell].ground else return cell
   direction = ground.slope else return cell
   grid.neighbor(cell, direction) else panic("a slope leads to a neighbor")

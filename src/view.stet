@@ -88,6 +88,15 @@ fn press(edit app: App, key: Key, fits: Bool) {
 
   claim if not fits or before.mode != :playing { app.game == before.game }
 
+  // Neither p nor a digit changes the game, even once it's over, or what counts as a repeat.
+  claim if key is :char('p' | '1'..='9') {
+    app.game == before.game and app.last_action == before.last_action and app.flinch is none
+  }
+
+  // Only p on the map turns the pencil on or off, so it stays as it's set through r and n.
+  claim (app.shows_pencil != before.shows_pencil)
+    == (key == :char('p') and fits and before.mode == :playing)
+
   // No key burns her until the turn has been shown, and no key counts as showing it.
   claim if app.game.injuries > before.game.injuries and app.game.report.injury == :burn {
     before.shown_time == before.game.memory.time
