@@ -201,17 +201,6 @@ proof fn flames_are_felt(game: Game, cell: Cell) {
     (cell != game.position or warning.is_underfoot)
       and (grid.distance(game.position, cell) != 1 or warning.sides > 0)
   }
-
-  prove every direction: Direction {
-    if grid.is_step(game.position, direction, cell) { game.meets_flame(:walk(direction)) }
-  }
-
-  prove if grid.distance(game.position, cell) == 1 {
-    grid.is_step(game.position, :north, cell)
-      or grid.is_step(game.position, :east, cell)
-      or grid.is_step(game.position, :south, cell)
-      or grid.is_step(game.position, :west, cell)
-  }
 }
 
 // After a turn, a flame on the rock has no mark only in daylight, and only if it already had none
@@ -233,16 +222,14 @@ pub proof fn flames_keep_their_marks(before: Game, after: Game, i: Size) {
     prove after.pencil.marks[cell] == watched.marks[cell]
     if (before.crater.time + 1) % 2 == 0 {
       spec moved = before.crater.blobs.filter(blob => blob.warmth > 0)
+
+      // Any later blob was just poured, so it has its vent's mark.
       if i < moved.size {
         spec source = moved[i]
-        prove before.crater.blobs.has(source) and source.warmth > 0
-        prove before.crater.downhill(source.cell) == cell
         prove if before.pencil.marks[source.cell] is not none
             and before.memory.leads(source.cell, cell) {
           before.pencil.crept_mark(before.memory, cell) is not none
         }
-      } else {
-        prove before.pencil.has_vent[cell]
       }
     }
   }
