@@ -6,9 +6,14 @@ A turn-based game for the terminal. Fetch five instruments from a sulfur crater,
     tmp/main              # plays a random crater
     tmp/main --seed 12    # plays crater 12. A crater's number is in the corner of the screen
 
-It needs a UTF-8 terminal of at least 80 by 24, and looks best with 256 colors or more. Arrows, WASD or HJKL walk, Space waits, ? shows the rules, and q quits. Caps Lock makes no difference. After a game, r plays the same crater again, and n a new one.
+It needs a UTF-8 terminal of at least 80 by 24, and looks best with 256 colors or more. Arrows, WASD or HJKL walk, Space waits, p shows your pencil marks, 1 to 9 look ahead, ? shows the rules (and ? again the pencil's), and q quits. Caps Lock makes no difference. After a game, r plays the same crater again, and n a new one.
 
 Sulfur creeps one cell along the arrows every second turn, so by day you have to work out where last night's flames have got to: half their age in arrows, rounded up when the top row says "creep in 2", and down at "creep in 1". It hardens into dams, which turn later flows aside and trip you in the dark. Heat warns you of a flame one step away, but doesn't say on which side. If you repeat a key where that might burn you, or trip you on a dam that's on your map, you stop short, and Enter takes the step anyway. Where the heat threatens, you also flinch at any key, even Enter, that comes before the turn's warning has been drawn. A terminal doesn't say what it has drawn, so a pause of a twentieth of a second after the frame is sent stands in for that. Three injuries end the trip.
+
+## The pencil
+She does that counting for you, in pencil, and p shows or hides her marks in the lit cells. `!` is a flame that she saw and has tracked since, and `?` is where fresh sulfur may be. Marks creep along the slopes on your map, and every vent gets a `?` at each creep. Darkness puts them right, and cool air rubs out those under and beside you. A digit from 1 to 9 shows every cell's mark as it would be that many turns from now. Neither takes a turn.
+
+The pencil is a guess. Many marks have no flame, since vents rest and marks never harden. **It can miss a flame** that creeps from a dark cell into a lit one, at the edge of dawn or dusk, if crust that you haven't seen has changed the dark cell's slope. The mark follows the old arrow, and the flame goes another way. That flame can then go unmarked, wherever it creeps, until darkness shows it again. A look ahead can miss more, since it uses your old slopes all through the dark, and knows nothing of crust that has yet to harden. Only the heat is certain.
 
 ## What's proved
 - **Heat comes first.** You're burned only by meeting a flame, and you felt heat before that step or wait. There are no false alarms, and the number of hot sides is exact. The only injury without heat is a fall on a dam in the dark. Putting the warning on the screen is only tested.
@@ -18,12 +23,15 @@ Sulfur creeps one cell along the arrows every second turn, so by day you have to
 - **Ages are exact.** From the first turn on, a cell's age is the number of turns since its hidden half was last in sight. Drawing the digits is only tested.
 - **An action does just what it says.** A step takes you one cell that way if it's rock, even if you're hurt there, and you pack only the instrument that's there. You fall just when you step onto a dam in the dark and aren't burned. Each injury counts once, and none heals. A blocked step takes no time, and no action changes a game that's over.
 - **A game ends by its rules.** You start unhurt, in cool air, with 140 turns. A third injury loses, even at the exit. Otherwise you win just when you're at the exit with every instrument, even on the last turn.
-- **The colors have one meaning.** Rock and flames are dark on pale by day and pale on dark by night, so a remembered flame never has a live one's colors. Only a flame is blue or violet, and only a dam is full yellow. This is about the function that picks the colors, and a terminal with only 16 merges some of them. That each cell gets the right ones is only tested.
+- **The colors have one meaning.** Rock and flames are dark on pale by day and pale on dark by night, so a remembered flame never has a live one's colors. The same goes for pencil marks. Only a flame is blue or violet, and only a dam has a full yellow background. This is about the functions that pick the colors, and a terminal with only 16 merges some of them. That each cell gets the right ones is only tested.
 - **A repeated key never burns you, or trips you on a dam that's on your map.** A key that repeats the last step or wait takes no such turn, however long after it comes. Enter can take that turn anyway, but only if no other key came between. A repeat can still trip you on a dam that you haven't seen.
 - **No key burns you before the warning.** No key, not even Enter, burns you in a turn that hasn't been marked as shown, and no key marks one. The timers that mark it, once its frame has been sent and the pause is over, are only tested. The pause waits for a terminal that has stalled, but it can't see a delay further along a connection.
 - **Stopping gives nothing away.** While a game is on, a step or a wait is stopped just when the heat threatens it and it's a repeat or came too soon, or when it's a repeat onto a dark dam that you remember. Any other is played. That each key reaches this rule, and which line the screen then shows, are only tested.
 - **Craters don't queue up.** After a key has made a crater, no key makes another until it has been marked as shown. That n and r work again then is only tested, and the time that a crater takes was only measured.
 - **One slip doesn't end a game.** The handler of keys quits a game in progress only at a y straight after a q, whatever the window's size. Only a step, a wait or Enter after a flinch changes the game, and never while the briefing, the question about quitting or a small window is in the way. Measuring the window and passing on the keys are only tested, and Ctrl-C always quits.
+- **The pencil knows only what you've seen and felt.** After a turn, the marks depend on just the old marks, where the vents are, your map, where you stand and the heat. They creep along your map's old slopes, every vent gets a `?`, `!` wins, a dark cell is marked just when it has a flame, and cool air rubs out just the cells that it should. That the marks you set out with are right is only tested.
+- **A flame loses its mark only by straying.** After a turn, a flame on the rock is unmarked only if it's in daylight, and either was unmarked before or has just crept where your map's slope didn't lead. So fresh sulfur is always marked, and cool air never rubs out a flame's mark.
+- **Looking changes nothing.** Neither p, a digit nor any key during a look ahead changes the crater, your memory or the marks. p and the digits end a flinch, and don't change what counts as a repeat. Only p on the map turns the pencil on or off, so it lasts through r and n. Which marks a look ahead shows is only tested.
 
 The proofs cover calls that return. They don't rule out a crash, or a search for a crater that never ends.
 
@@ -32,7 +40,8 @@ Every crater can be crossed in time, with all the instruments and no injury. Bef
 
 ## What's only tested
 - That the screen tells the truth. Thirty games are played by keys, and at every turn the player's own screen is compared with a separate model: the symbol, age and color of each cell of rock, the underline over a covered dam, the heat warning by day and by night, where a repeat stops, the clock, the next creep, the advice's count of arrows, the instruments, the hearts and the ending.
-- That the map can be read with 256 colors, 16 or none.
+- That the pencil is drawn truly. At every fifth turn of those games, and at the end, each cell with the pencil on and in a look ahead is compared with a separate model of the marks. Twelve more games compare the marks at every turn, and follow each blob to check that only strays go unmarked.
+- That the map can be read with 256 colors, 16 or none, and that no mark has a flame's colors in them.
 - How dawn and dusk sweep across the crater.
 - That a seed leads to a crater, always the same one, and that its route is a shortest one.
 - Which key does what, capitals included, that any crater's number fits beside the bottom line, and putting the terminal back.

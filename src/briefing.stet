@@ -43,7 +43,7 @@ const pencil_rules = """
   side is hot, and your own unless there's heat underfoot.
 
   GUESSES can be wrong. A mark may have no flame, and it never stops you. A
-  flame that an unseen dam has turned aside may have no mark. Trust the heat.
+  flame that unseen crust has turned aside may have no mark. Trust the heat.
 
   LOOK AHEAD with a digit from 1 to 9, whether the pencil is on or off. Every
   cell, even a dark one, then shows the marks as they'd be after that many

@@ -36,7 +36,8 @@ pub data Heat { sides: Int, is_underfoot: Bool }
 // What came of her last action.
 pub data Report { is_blocked: Bool = false, injury: Injury? = none, found: Instrument? = none }
 
-// `crater` is private, so the screen can learn of it only through `memory` and `heat`.
+// `crater` is private, so the screen can learn of it only through `memory` and `heat`, and the
+// `pencil` that follows from those.
 pub type Game {
   crater: Crater,
   pub readonly memory: Memory,
