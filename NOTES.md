@@ -1,8 +1,8 @@
 # Notes
 
 ## Open questions about the spec
-- Does her own cell lose its mark while a side is hot? I took the two halves of the rule about cool air as separate, so it does, unless there's heat underfoot.
-- Does cool air rub marks out on the turn that ends the game? The verdict then covers the heat line, so she feels what the player isn't told. The ticket says each turn, so it does.
+- What should t do when a flame reaches her before the light changes? The ticket has her wait on, but she'd be burned in a turn whose warning was never drawn, against rule 6. So I kept the rule: t stops as soon as there's heat underfoot, and says how many turns passed.
+- Should t burn her if HEAT UNDERFOOT is already on the screen? Rule 6 allows that, and each turn is an ordinary wait, so its first turn burns her just when Space would. Otherwise it says "You wait 0 turns."
 
 ## Rules that must always hold
 1. I'm never burned without having felt heat one step before.
@@ -16,6 +16,8 @@
 9. The pencil knows only what I've seen and felt. Two games that looked and felt the same have the same marks.
 10. Every flame has a mark on it, unless it has strayed from my map's slopes since I last saw it.
 11. Showing the pencil or looking ahead never changes the crater, my memory or the marks.
+12. Waiting with t leaves the game just as that many single waits would.
+13. t never takes me past the next dawn or dusk where I stand, or runs out my time.
 
 ## Other rules
 - A day is 20 turns and a night 16. Dawn and dusk sweep from west to east, so each cell is lit or dark by itself. A game is 140 turns, and she can get out on the last one.
@@ -37,6 +39,9 @@
 - Until a turn's map has been shown, she flinches from any step or wait that the heat threatens, and Enter leaves her flinching. So an Enter that comes too soon, and is held, takes that one step once the warning is up. Time under either page of the briefing or in a small window doesn't count as showing, but looking ahead does, since the heat line stays. What the heat doesn't threaten can be typed ahead.
 - A game in progress takes q and then y to give up, in a window of any size, and r and n do nothing during it. Another q leaves the question up, and any other plain key takes it back. Ctrl-C doesn't ask.
 - After n or r, more presses of either are dropped until the new crater has been shown. Other keys that pile up are played.
+- t waits, all at once, for the turns that the top row gives till dusk or dawn where she stands. Heat at her sides doesn't stop her, but heat underfoot does wherever Space would flinch. t ends a flinch, and never starts one. It counts as Space for what's a repeat, even if no turn passes.
+- After t, the advice gives way to "You wait 16 turns.", with the number that passed, and any burn. In the fourth night t takes no time, and that line is "There's no time to wait for dawn." Either lasts until her next step or wait, even a blocked step, but not one that she flinches from.
+- t does nothing once the game is over, or straight after another t, even one that only closed the briefing or a question, came back from looking ahead or came while the window was too small. Any other plain key makes it work again. The key help names t while a game is under way.
 - A capital does what its small letter does, and is the same key for a repeat. An arrow with Shift, Alt or Ctrl is ignored.
 - The crater's number and the bottom line are both whole, with a space between them, for every seed and beside the question about quitting too.
 - In a window under 80 by 24 the game waits, and only q and the answer to its question work.
@@ -44,7 +49,7 @@
 - A cell has at most one pencil mark: ! for a flame that she saw and has tracked since, or ? where fresh sulfur may be. She keeps them from when she first watches from the rim, shown or not. Each turn, in this order:
   1. If the sulfur creeps, every mark moves one cell along the slope that her map had there before the turn, even under a vent or a letter, or stays if there's none. Then every vent gets a ?. Where marks meet, ! wins. Marks never harden.
   2. Each cell that's now dark gets ! if she sees a flame there, guttering or not, and otherwise loses its mark.
-  3. From the opening position on, the four cells beside her lose their marks if no side is hot, and her own does unless there's heat underfoot.
+  3. From the opening position on, the four cells beside her lose their marks if no side is hot, and her own does unless there's heat underfoot, even while a side is hot. That goes for the turn that ends the game too.
 - p turns the pencil on and off. It's off at first, and stays as it's set through r and n. While it's on, a lit cell shows its mark, or else its ground, and never an old flame. A mark is underlined over a dam, and a landmark in a lit cell just over a mark or a dam. Dark cells and all ages are the same either way.
 - A mark never has the colors of a flame, and lit cells can still be told from dark ones, even with no colors.
 - The legend names p, and names both marks while they're shown.
