@@ -2,6 +2,7 @@
 import ./briefing { Page }
 import ./game { Action, Game }
 import ./grid { Cell }
+import ./light
 import ./memory { Memory }
 import ./route
 
@@ -15,6 +16,7 @@ pub type App {
   pub shows_pencil: Bool = false,
   pub readonly last_action: Action? = none,  // of the latest key that had one, played or not
   pub readonly flinch: Action? = none,  // what the latest key would have done, but for the risk
+  pub follows_t: Bool = false,  // whether the latest key was t, played or not
   pub sent_time: Size? = none,  // of the latest turn whose map has gone to the terminal
   pub shown_time: Size? = none,  // of the latest that has then been there for a moment
   pub readonly restarts: Size = 0,
@@ -78,6 +80,28 @@ pub fn App.insist(edit self) {
   if not @is_shown() and @game.heat().threatens(action) { return }
   @flinch = none
   @game.act(action)
+}
+
+// Waits till the light changes where she stands, unless her time would run out by then. Each turn
+// is a press of Space, so she stops at heat underfoot, and isn't burned with no warning drawn.
+pub fn App.wait_for_light(edit self) {
+  @flinch = none
+  if @game.outcome() is not none { return }
+
+  turns = light.turns_to_change(@game.position, @game.memory.time)
+  if turns >= @game.turns_left() {
+    @skip(:wait)
+    return
+  }
+
+  var passed = 0
+  while passed < turns and @game.outcome() is none {
+    @act(:wait)
+    if @flinch is not none { break }
+    passed += 1
+  }
+
+  @flinch = none
 }
 
 // Only her map counts, or stopping would give away a dam that she hasn't seen.

@@ -138,9 +138,13 @@ fn press(edit app: App, key: Key, fits: Bool) {
     app.act(action)
   } else if is_in_play and key == :enter {
     app.insist()
+  } else if is_in_play and key == :char('t') and not app.follows_t {
+    app.wait_for_light()
   } else {
     app.skip(action_for(key))
   }
+
+  app.follows_t = key == :char('t')
 
   if key == :char('q') {
     if app.is_under_way() { app.mode = :quitting } else { ui.quit() }

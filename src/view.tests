@@ -523,3 +523,100 @@ test "a look ahead has the heat line, so it counts as showing the warning" {
   expect player.press("d2").contains("HEAT on 2 sides")
   expect player.press_after(100ms, "zw").contains("Blue fire burns you!")
 }
+
+test "t waits till each dusk and dawn, just as Space does, and not through the fourth night" {
+  var by_t = Player(0), by_space = Player(0)
+  _ = by_t.press("\r")
+  _ = by_space.press("\r")
+  for turns in [16, 16, 20, 16, 20, 16, 20, 0, 0] {
+    _ = by_t.press("tz")
+    _ = by_space.press(" ".repeat(turns))
+    expect by_t.app.game == by_space.app.game
+  }
+
+  expect by_t.app.game.turns_left() == 16
+}
+
+test "t never runs out her time, even where dawn comes on the very last turn" {
+  // Dawn reaches the middle of the west rim first, as the game ends.
+  waits = each(123, 124, 139)
+  (app, _) = after_typing(" ".repeat(waits) + "t")
+  expect app.game.position == at(0, 9) and app.game.turns_left() == min(140 - waits, 16)
+}
+
+test "a held t waits once, and not at all if it closed a page or a question" {
+  var player = Player(0)
+  (keys, left) = each(("\rd", 124), ("\rd?", 139), ("\rd??", 139), ("\rd2", 139), ("\rdq", 139))
+  _ = player.type_slowly("{keys}t")
+  expect player.keep_holding(each("t", "T"), 500ms).contains("{left} turns left")
+  expect player.app.mode == :playing
+}
+
+test "any other key makes t work again" {
+  var player = Player(0)
+  _ = player.type_slowly("\rtt")
+  _ = player.press(each("z", "\r", "\t", "a", " ", "p", "2z", "?z", "qz"))
+  expect player.press("t").contains("108 turns left")
+}
+
+test "t does nothing once the game is over, or in a small window" {
+  var player = Player()
+  (keys, size) = each((".".repeat(140), (80, 24)), ("d", (60, 20)))
+  before = player.press("\r{keys}")
+  player.session.resize(size)
+  _ = player.press("t")
+  player.session.resize((80, 24))
+  expect player.press("") == before and player.press("t") == before
+}
+
+// One blob creeps toward her. It's underfoot with 135, 134 and 133 turns left, and dusk is at 122.
+fn in_a_flames_path() -> Player {
+  vent = Vent { cell: 0, warmth: 9, pours: 1, rests: 99, head_start: 79 }
+  stations = [Station { instrument: :camera, cell: 3 }]
+  crater = sketch(["98765", "~~9"], [vent])
+  game = Game.new(Expedition { crater, start: 2, exit: 4, stations })
+  var player = Player { app: App.with_game(0, game), session: ui.Session.new((80, 24)) }
+  _ = player.press("\r")
+  player
+}
+
+test "t stops at heat underfoot, and no t, Space or Enter after it burns her" {
+  var player = in_a_flames_path()
+  text = player.type_slowly("t" + each("", "t", "\r", "pt", " ", " t\r"))
+  expect text.contains("HEAT UNDERFOOT") and text.contains("135 turns left")
+  expect player.app.game.injuries == 0
+}
+
+test "t doesn't burn her before the warning is drawn" {
+  var player = in_a_flames_path()
+  _ = player.type_slowly("s   ")
+  text = player.press("wt")
+  expect text.contains("HEAT UNDERFOOT") and text.contains("135 turns left")
+  expect player.app.game.injuries == 0
+}
+
+test "once it's drawn, t burns her as one Space would, and stops if the heat is still there" {
+  var player = in_a_flames_path()
+  expect player.type_slowly("s   w").contains("HEAT UNDERFOOT")
+  expect player.type_slowly("t").contains("134 turns left") and player.app.game.injuries == 1
+}
+
+// She has just stepped into the flame, which leaves in the coming turn.
+fn as_a_flame_leaves() -> Player {
+  var player = in_a_flames_path()
+  text = player.type_slowly("s     w")
+  expect text.contains("HEAT UNDERFOOT") and text.contains("133 turns left")
+  player
+}
+
+test "if that flame then leaves, she waits on" {
+  var player = as_a_flame_leaves()
+  expect player.type_slowly("t").contains("122 turns left") and player.app.game.injuries == 2
+}
+
+test "if that burn is her third, the game ends there" {
+  var player = among_flames()
+  expect player.type_slowly("dwas").contains("♥♥♡") and player.type_slowly("dw").contains("♥♡♡")
+  text = player.type_slowly("t")
+  expect text.contains("You're too hurt") and text.contains("132 turns left")
+}
