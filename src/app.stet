@@ -9,6 +9,9 @@ import ./route
 // Giving up a game in progress has to be confirmed, since q is beside W and A.
 pub type Mode = briefing(Page) | playing | looking_ahead(turns: Size) | quitting
 
+// What came of a wait for dawn or dusk. The game's own report is only of the last turn.
+pub type LongWait = passed(turns: Size, is_burned: Bool) | no_time
+
 pub type App {
   pub readonly seed: Int,
   pub readonly game: Game,
@@ -16,6 +19,7 @@ pub type App {
   pub shows_pencil: Bool = false,
   pub readonly last_action: Action? = none,  // of the latest key that had one, played or not
   pub readonly flinch: Action? = none,  // what the latest key would have done, but for the risk
+  pub readonly long_wait: LongWait? = none,  // until her next step or wait
   pub follows_t: Bool = false,  // whether the latest key was t, played or not
   pub sent_time: Size? = none,  // of the latest turn whose map has gone to the terminal
   pub shown_time: Size? = none,  // of the latest that has then been there for a moment
@@ -59,8 +63,7 @@ pub fn App.act(edit self, action: Action) {
   if @game.outcome() is none and (is_too_hot or (may_be_held and @faces_dam(action))) {
     @flinch = action
   } else {
-    @flinch = none
-    @game.act(action)
+    @play(action)
   }
 }
 
@@ -78,7 +81,12 @@ pub fn App.insist(edit self) {
 
   action = @flinch else return
   if not @is_shown() and @game.heat().threatens(action) { return }
+  @play(action)
+}
+
+fn App.play(edit self, action: Action) {
   @flinch = none
+  if @game.outcome() is none { @long_wait = none }
   @game.act(action)
 }
 
@@ -91,9 +99,11 @@ pub fn App.wait_for_light(edit self) {
   turns = light.turns_to_change(@game.position, @game.memory.time)
   if turns >= @game.turns_left() {
     @skip(:wait)
+    @long_wait = :no_time
     return
   }
 
+  injuries = @game.injuries
   var passed = 0
   while passed < turns and @game.outcome() is none {
     @act(:wait)
@@ -102,6 +112,7 @@ pub fn App.wait_for_light(edit self) {
   }
 
   @flinch = none
+  @long_wait = :passed(passed, @game.injuries > injuries)
 }
 
 // Only her map counts, or stopping would give away a dam that she hasn't seen.

@@ -286,3 +286,64 @@ test "the key that comes back from a look ahead counts toward a repeat" {
   expect screen.contains("121 turns left") and screen.contains("♥♥♥")
   expect screen.contains("You stop short of a dam.") == stops and not screen.contains("Looking")
 }
+
+// Checks how the advice line begins, and that the screen has each of these words.
+fn expect_wait(frame: tui.Frame, advice: Str, words: [Str]) {
+  screen = frame.text()
+  expect screen.lines()[21].trim().starts_with(advice)
+  for word in words { expect screen.contains(word) }
+}
+
+test "t waits till dusk, and leaves the map as Space does" {
+  waited = on_crater_0("t")
+  expect_wait(waited, "You wait 16 turns.", ["Night 1 of 4", "dawn here in 16", "124 turns left"])
+  expect waited.runs()[..21] == on_crater_0(" ".repeat(16)).runs()[..21]
+  expect symbols(waited, 13).starts_with("→▲▷→→→→→")
+  expect symbols(on_crater_0("tp"), 13).starts_with("→▲??????→")
+  expect on_crater_0("T").runs() == waited.runs()
+}
+
+test "t waits for just what's left of the light where she stands" {
+  expect_wait(on_crater_0("dddt"), "You wait 14 turns.", ["123 turns left", "creep in 1"])
+  expect_wait(on_crater_0(" ".repeat(15) + "t"), "You wait 1 turn.", ["124 turns left"])
+}
+
+test "thirty presses of t wait once, and another key makes it work again" {
+  held = "t".repeat(30)
+  expect_wait(on_crater_0(held), "You wait 16 turns.", ["124 turns left"])
+  morning = ["Day 2 of 4", "dusk here in 20", "108 turns left"]
+  expect_wait(on_crater_0(held + "pt"), "You wait 16 turns.", morning)
+}
+
+test "in the fourth night there's no time for t, but Space still waits" {
+  keys = "tp".repeat(7)
+  expect_wait(on_crater_0(keys), "You wait 20 turns.", ["Night 4 of 4", " 16 turns left"])
+  expect_wait(on_crater_0(keys + "t"), "There's no time to wait for dawn.", [" 16 turns left"])
+  expect on_crater_0(keys + "t ").text().contains(" 15 turns left")
+}
+
+test "t ends a flinch, and heat at her side doesn't disturb it" {
+  flinched = on_crater_0("dsssdd").text()
+  expect flinched.contains("You flinch") and flinched.contains("135 turns left")
+  waited = on_crater_0("dsssddt")
+  expect_wait(waited, "You wait 11 turns.", ["124 turns left", "♥♥♥", "Cool air"])
+  expect on_crater_0("dsssddt\r").runs() == waited.runs()
+}
+
+test "the step after t is a first press" {
+  expect_wait(on_crater_0("dssst"), "You wait 12 turns.", ["124 turns left", "HEAT on 1 side"])
+  expect_wait(on_crater_0("dsssts"), "Blue fire burns you!", ["123 turns left", "♥♥♡"])
+}
+
+test "a step that arrives with t can't burn her before the warning is drawn" {
+  screen = screen_after(0, one_at_a_time("dsss") + ["ts\r"])
+  expect screen.contains("124 turns left") and screen.contains("♥♥♥")
+  expect screen.contains("You flinch")
+}
+
+test "t only comes back from a look ahead, or takes back the question" {
+  expect on_crater_0("2t").runs() == on_crater_0("").runs()
+  taken_back = on_crater_0("2tdqt")
+  expect taken_back.runs() == on_crater_0("d").runs()
+  expect taken_back.text().contains("139 turns left")
+}

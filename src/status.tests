@@ -32,3 +32,11 @@ test "at the exit too soon, she's told why she can't leave" {
   state.act(:walk(:east))
   expect plain(news(state)) == "Fetch every instrument first."
 }
+
+test "after a long wait, she's still told where to go, and the line fits" {
+  (exit, goal) = each((1, "Now get out at X."), (0, "Fetch every instrument first."))
+  stations: List<Station> = if exit == 0 { [Station { instrument: :camera, cell: 2 }] } else { [] }
+  state = Game.new(Expedition { crater: sketch(["555"]), start: 0, exit, stations })
+  line = plain(news(state, long_wait: each(LongWait.no_time, LongWait.passed(20, true))))
+  expect line.ends_with(goal) and line.char_count() <= 78
+}

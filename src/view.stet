@@ -239,7 +239,7 @@ fn draw_game(edit frame: Frame, app: App, palette: ColorSupport) {
 
   lines = [
     first_line,
-    status.news(app.game, shows_marks: layer != :flames),
+    status.news(app.game, shows_marks: layer != :flames, long_wait: app.long_wait),
     chart.legend(layer),
     key_help(app),
   ]

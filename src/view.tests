@@ -598,7 +598,9 @@ test "t doesn't burn her before the warning is drawn" {
 test "once it's drawn, t burns her as one Space would, and stops if the heat is still there" {
   var player = in_a_flames_path()
   expect player.type_slowly("s   w").contains("HEAT UNDERFOOT")
-  expect player.type_slowly("t").contains("134 turns left") and player.app.game.injuries == 1
+  text = player.type_slowly("t")
+  expect text.contains("134 turns left") and player.app.game.injuries == 1
+  expect advice_line(text) == "You wait 1 turn. Blue fire burns you!"
 }
 
 // She has just stepped into the flame, which leaves in the coming turn.
@@ -611,7 +613,9 @@ fn as_a_flame_leaves() -> Player {
 
 test "if that flame then leaves, she waits on" {
   var player = as_a_flame_leaves()
-  expect player.type_slowly("t").contains("122 turns left") and player.app.game.injuries == 2
+  text = player.type_slowly("t")
+  expect text.contains("122 turns left") and player.app.game.injuries == 2
+  expect advice_line(text) == "You wait 11 turns. Blue fire burns you!"
 }
 
 test "if that burn is her third, the game ends there" {
@@ -619,4 +623,39 @@ test "if that burn is her third, the game ends there" {
   expect player.type_slowly("dwas").contains("♥♥♡") and player.type_slowly("dw").contains("♥♡♡")
   text = player.type_slowly("t")
   expect text.contains("You're too hurt") and text.contains("132 turns left")
+  expect advice_line(text) == "You wait 1 turn. Blue fire burns you!"
+  expect player.type_slowly("d t") == text
+}
+
+fn advice_line(screen: Str) -> Text { screen.lines()[21].trim() }
+
+test "the advice line has the turns that passed before the heat stopped her" {
+  var player = in_a_flames_path()
+  (keys, line) = each(
+    ("t", "You wait 5 turns."),
+    ("tt", "You wait 5 turns."),
+    ("t ", "You wait 5 turns."),
+    ("tpt", "You wait 0 turns."),
+    ("t \r", "Blue fire burns you!"),
+    ("t \rt", "You wait 0 turns."),
+  )
+
+  expect advice_line(player.type_slowly(keys)) == line
+}
+
+test "what t says lasts until her next step or wait" {
+  (keys, line) = each(
+    ("t", "You wait 16 turns."),
+    ("at", "You wait 16 turns."),
+    (" ".repeat(124) + "at", "There's no time to wait for dawn."),
+  )
+
+  var player = Player(0)
+  _ = player.press("\r{keys}")
+  for more in ["", "t", "p", "\r", "2", "z", "?z", "qz"] {
+    expect advice_line(player.press(more)) == line
+  }
+
+  (step, next) = each((" ", "The ground is"), ("d", "The ground is"), ("a", "You can't go"))
+  expect advice_line(player.type_slowly(step)).starts_with(next)
 }
