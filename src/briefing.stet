@@ -8,6 +8,8 @@ pub type Page = rules | pencil
 const rules = """
   Fetch your five instruments (S T G M C) and get out at X before the fifth
   dawn. You are @. Each step or wait is one turn. Three injuries end the trip.
+  Arrows, WASD or HJKL walk. Space waits. ? shows this page, and q quits.
+  t waits till dawn or dusk here, or heat underfoot, but not twice in a row.
 
   BY DAY you see the ground, and only remember the flames (△ ▷ ▽ ◁ ◇).
   BY NIGHT you see the flames (▲), and only remember the ground.
@@ -25,8 +27,6 @@ const rules = """
 
   HEAT always warns you one step before a flame. It tells you how many sides
   are hot, but not which. Work that out from the slopes, or go back.
-
-  Arrows, WASD or HJKL walk. Space waits. ? shows this page, and q quits.
   """
 
 const pencil_rules = """

@@ -179,6 +179,7 @@ fn Player.check_pencil(edit self, models: [Model], tally: Tally, turns: Int, pla
   }
 
   @session.send_keys("\rp")
+  _ = @render(:no_color)
   expect @app.game == game
 }
 
@@ -253,6 +254,39 @@ fn check_advice(models: [Model], time: Int, screen: Screen) {
   }
 }
 
+// Presses t in a copy of her game, whose screen is `before`, and returns the name of what happened.
+fn check_long_wait(app: App, models: [Model], start: Trip, is_repeat: Bool, before: Screen) -> Str {
+  var player = Player { app, session: ui.Session.new((80, 24)) }, trip = start
+  player.session.send_keys("t")
+  screen = player.read_screen(models[0].rock.keys())
+
+  here = before.map[trip.here]
+  change = trip.time + (if here.is_lit { 20 } else { 16 }) - (here.age - 1)
+  while trip.time < change < 180 and trip.ending() is none {
+    if models[trip.time..=trip.time + 1].any(model => model.molten.has(trip.here)) {
+      // She has seen the warning of just the first turn.
+      if is_repeat or trip.time > start.time { break }
+      trip.injuries += 1
+    }
+
+    _ = trip.marks.swap_remove(trip.here)
+    trip.time += 1
+  }
+
+  check_trip(models, trip, screen)
+  for place, seen in screen.map { check_cell(models, trip.time, place, seen) }
+  if change >= 180 {
+    expect screen.news.starts_with("There's no time to wait for dawn.")
+    return "no time to wait"
+  }
+
+  passed = (trip.time - start.time).with_noun("turn", "turns")
+  expect screen.news.starts_with("You wait {passed}.")
+  expect screen.news.contains("burns you") == (trip.injuries > start.injuries)
+  if trip.injuries > start.injuries { return "wait in a flame" }
+  if trip.time == change { "whole wait" } else { "wait cut short" }
+}
+
 // Plays at random until the game ends. Returns the name of each thing that she met, each time.
 fn wander(edit rng: Rng, expedition: Expedition) -> List<Text> {
   models = history(expedition.crater)
@@ -299,6 +333,9 @@ fn wander(edit rng: Rng, expedition: Expedition) -> List<Text> {
     hour = if screen.map[here].is_lit { "by day" } else { "by night" }
     if is_hot[..4].has(true) { met.push("heat beside her {hour}") }
     if is_hot[4] { met.push("heat underfoot {hour}") }
+    if trip.time % 10 == 3 or is_hot[4] {
+      met.push(check_long_wait(player.app, models, trip, last_choice == 4, screen))
+    }
 
     // She shies from most flames, or few games would reach the later days.
     var choice = rng.below(5)
@@ -358,6 +395,8 @@ test "every symbol, age and warning on the screen is true, at every turn of many
   expect met.has("advice")
   expect met.has("fall") and met.has("You're too hurt") and met.has("The fifth dawn")
   expect met.has("You flinch from the heat.") and met.has("You stop short of a dam.")
+  expect met.has("whole wait") and met.has("wait cut short")
+  expect met.has("wait in a flame") and met.has("no time to wait")
   for hour in ["by day", "by night"] {
     expect met.has("heat beside her {hour}") and met.has("heat underfoot {hour}")
   }

@@ -346,4 +346,5 @@ test "t only comes back from a look ahead, or takes back the question" {
   taken_back = on_crater_0("2tdqt")
   expect taken_back.runs() == on_crater_0("d").runs()
   expect taken_back.text().contains("139 turns left")
+  expect bottom_line(taken_back).contains("  t dawn/dusk  ")
 }

@@ -209,15 +209,15 @@ fn key_help(app: App) -> List<Run> {
   }
 
   walk = if app.game.outcome() is none { "arrows walk  Space waits  " } else { "" }
-  restart = if app.game.outcome() is not none {
+  extra = if app.game.outcome() is not none {
     "r same crater again  n new crater  "
   } else if app.is_under_way() {
-    ""
+    "t dawn/dusk  "
   } else {
     "n new crater  "
   }
 
-  status.hint("{walk}{restart}? help  q quits")
+  status.hint("{walk}{extra}? help  q quits")
 }
 
 fn layer_for(app: App) -> chart.Layer {

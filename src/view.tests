@@ -137,6 +137,12 @@ test "the briefing says how far an old flame has moved" {
   expect page.contains(`half its age, rounded up at "creep in 2" and down at "creep in 1"`)
 }
 
+test "the briefing explains t" {
+  var player = Player()
+  expect player.press("").lines()[5].trim()
+    == "t waits till dawn or dusk here, or heat underfoot, but not twice in a row."
+}
+
 test "one slip of a finger doesn't end a game" {
   var player = Player()
   expect player.press("\rdrnq").contains("Give up this game?")
@@ -331,6 +337,7 @@ table Tap | key: Str {
   quit    | "q"
   pencil  | "p"
   look    | "2"
+  long    | "t"
 }
 
 table Window | size: (Int, Int) {
@@ -448,7 +455,7 @@ test "every bottom line is whole, and apart from a whole number of any length" {
   game = App.new(0).game
   (keys, line) = each(
     ("", "arrows walk Space waits n new crater ? help q quits"),
-    ("d", "arrows walk Space waits ? help q quits"),
+    ("d", "arrows walk Space waits t dawn/dusk ? help q quits"),
     ("dq", "Give up this game? Press y to quit, or Space to go on."),
     ("9", "Looking 9 turns ahead. Press Enter to come back."),
     ("dsssds", "You flinch from the heat. Press Enter to do it anyway."),
