@@ -93,6 +93,45 @@ fn App.play(edit self, action: Action) {
 // Waits till the light changes where she stands, unless her time would run out by then. Each turn
 // is a press of Space, so she stops at heat underfoot, and isn't burned with no warning drawn.
 pub fn App.wait_for_light(edit self) {
+  spec before = old self
+  spec here = before.game.position
+  spec start = before.game.memory.time
+  spec is_on = before.game.outcome() is none
+  spec is_last_night = not light.is_lit(here, start) and light.day_number(here, start) == 4
+  claim @flinch is none and if is_on { @last_action == :wait }
+
+  // The game is just as that many single waits would leave it.
+  claim @game == after_waits(before.game, @game.memory.time - start)
+
+  // She never waits past the next dawn or dusk, or runs out her time.
+  claim @game.position == here and every time in start..@game.memory.time {
+    light.is_lit(here, time) == light.is_lit(here, start)
+  }
+
+  claim if is_on { @game.turns_left() > 0 } else { @game == before.game }
+  claim if is_on and is_last_night { @game == before.game and @long_wait == :no_time }
+
+  // At any other time, only heat underfoot or the game's end stops her early, and she's told how
+  // many turns passed.
+  claim if is_on and not is_last_night {
+    @game.memory.is_lit(here) != light.is_lit(here, start)
+      or @game.heat().is_underfoot
+      or @game.outcome() is not none
+  }
+
+  claim if is_on and not is_last_night {
+    @long_wait is some(:passed(count, is_burned))
+      and count == @game.memory.time - start
+      and is_burned == (@game.injuries > before.game.injuries)
+  }
+
+  // Only the first turn can hurt her, and only if its warning was shown and it isn't a repeat.
+  spec is_meant = is_on and not is_last_night and before.is_shown() and before.last_action != :wait
+  claim @game.injuries <= before.game.injuries + if is_meant { 1 } else { 0 }
+  claim if before.game.heat() returns warning {
+    @game.injuries == before.game.injuries + if is_meant and warning.is_underfoot { 1 } else { 0 }
+  }
+
   @flinch = none
   if @game.outcome() is not none { return }
 
@@ -106,6 +145,17 @@ pub fn App.wait_for_light(edit self) {
   injuries = @game.injuries
   var passed = 0
   while passed < turns and @game.outcome() is none {
+    invariant 0 <= passed <= turns and @game.memory.time == start + passed
+    invariant @game == after_waits(before.game, passed) and @game.position == here
+    invariant injuries <= @game.injuries <= injuries + if is_meant and passed > 0 { 1 } else { 0 }
+    invariant if before.game.heat() returns warning {
+      @game.injuries
+        == injuries + if is_meant and warning.is_underfoot and passed > 0 { 1 } else { 0 }
+    }
+
+    invariant @last_action == if passed > 0 { Action.wait } else { before.last_action }
+    invariant @shown_time == before.shown_time
+
     @act(:wait)
     if @flinch is not none { break }
     passed += 1
@@ -113,6 +163,17 @@ pub fn App.wait_for_light(edit self) {
 
   @flinch = none
   @long_wait = :passed(passed, @game.injuries > injuries)
+}
+
+spec fn after_waits(start: Game, turns: Int) -> Game {
+  if turns <= 0 { start } else { after_wait(after_waits(start, turns - 1)) }
+}
+
+// This is only for claims, but a spec function can't call a method that edits.
+fn after_wait(start: Game) -> Game {
+  var later = start
+  later.act(:wait)
+  later
 }
 
 // Only her map counts, or stopping would give away a dam that she hasn't seen.

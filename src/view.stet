@@ -82,11 +82,17 @@ fn press(edit app: App, key: Key, fits: Bool) {
   // Only a key that walks or waits can change it, or Enter after a flinch, and only while the map
   // and its warning are shown.
   spec insists = key == :enter and before.flinch is not none
-  claim if before.is_under_way() and action_for(key) is none and not insists {
+  claim if before.is_under_way() and action_for(key) is none and key != :char('t') and not insists {
     app.game == before.game
   }
 
   claim if not fits or before.mode != :playing { app.game == before.game }
+
+  // A t waits just when the map is in play and the last key wasn't t, so holding it waits once.
+  spec waits_long = key == :char('t') and fits and before.mode == :playing and not before.follows_t
+  claim app.follows_t == (key == :char('t'))
+  claim App.wait_for_light.calls.size == if waits_long { 1 } else { 0 }
+  claim if key == :char('t') and not waits_long { app.game == before.game }
 
   // Neither p nor a digit changes the game, even once it's over, or what counts as a repeat.
   claim if key is :char('p' | '1'..='9') {
@@ -100,6 +106,11 @@ fn press(edit app: App, key: Key, fits: Bool) {
   // No key burns her until the turn has been shown, and no key counts as showing it.
   claim if app.game.injuries > before.game.injuries and app.game.report.injury == :burn {
     before.shown_time == before.game.memory.time
+  }
+
+  // A t can play many turns, but hurts her at most once, and only if its first had been shown.
+  claim if key == :char('t') {
+    app.game.injuries <= before.game.injuries + if before.is_shown() { 1 } else { 0 }
   }
 
   claim app.shown_time is none or app.shown_time == before.shown_time
