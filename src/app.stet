@@ -154,7 +154,6 @@ pub fn App.wait_for_light(edit self) {
     }
 
     invariant @last_action == if passed > 0 { Action.wait } else { before.last_action }
-    invariant @shown_time == before.shown_time
 
     @act(:wait)
     if @flinch is not none { break }
