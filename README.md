@@ -6,12 +6,17 @@ A turn-based game for the terminal. Fetch five instruments from a sulfur crater,
     tmp/main              # plays a random crater
     tmp/main --seed 12    # plays crater 12. A crater's number is in the corner of the screen
 
-It needs a UTF-8 terminal of at least 80 by 24, and looks best with 256 colors or more. Arrows, WASD or HJKL walk, Space waits, p shows your pencil marks, 1 to 9 look ahead, ? shows the rules (and ? again the pencil's), and q quits. Caps Lock makes no difference. After a game, r plays the same crater again, and n a new one.
+It needs a UTF-8 terminal of at least 80 by 24, and looks best with 256 colors or more. Arrows, WASD or HJKL walk, Space waits, t waits for dawn or dusk, p shows your pencil marks, 1 to 9 look ahead, ? shows the rules (and ? again the pencil's), and q quits. Caps Lock makes no difference. After a game, r plays the same crater again, and n a new one.
 
 Sulfur creeps one cell along the arrows every second turn, so by day you have to work out where last night's flames have got to: half their age in arrows, rounded up when the top row says "creep in 2", and down at "creep in 1". It hardens into dams, which turn later flows aside and trip you in the dark. Heat warns you of a flame one step away, but doesn't say on which side. If you repeat a key where that might burn you, or trip you on a dam that's on your map, you stop short, and Enter takes the step anyway. Where the heat threatens, you also flinch at any key, even Enter, that comes before the turn's warning has been drawn. A terminal doesn't say what it has drawn, so a pause of a twentieth of a second after the frame is sent stands in for that. Three injuries end the trip.
 
+## Waiting for dawn or dusk
+t waits till the light changes where you stand, which is the number of turns that the top row gives. They pass at once, each as an ordinary wait, and the advice line then says how many there were. Heat at your sides doesn't disturb you, but **t stops early at heat underfoot**, so that you see the warning before a flame reaches you. If that warning is already up, t's first turn burns you just when Space would, and otherwise no turn passes.
+
+In the fourth night there's no time to wait for dawn, so t takes none. A t straight after another does nothing, so that holding it can't spend the trip. Press any other key between them, such as Enter.
+
 ## The pencil
-She does that counting for you, in pencil, and p shows or hides her marks in the lit cells. `!` is a flame that she saw and has tracked since, and `?` is where fresh sulfur may be. Marks creep along the slopes on your map, and every vent gets a `?` at each creep. Darkness puts them right, and cool air rubs out those under and beside you. A digit from 1 to 9 shows every cell's mark as it would be that many turns from now. Neither takes a turn.
+She counts the arrows for you, in pencil, and p shows or hides her marks in the lit cells. `!` is a flame that she saw and has tracked since, and `?` is where fresh sulfur may be. Marks creep along the slopes on your map, and every vent gets a `?` at each creep. Darkness puts them right, and cool air rubs out those under and beside you. A digit from 1 to 9 shows every cell's mark as it would be that many turns from now. Neither takes a turn.
 
 The pencil is a guess. Many marks have no flame, since vents rest and marks never harden. **It can miss a flame** that creeps from a dark cell into a lit one, at the edge of dawn or dusk, if crust that you haven't seen has changed the dark cell's slope. The mark follows the old arrow, and the flame goes another way. That flame can then go unmarked, wherever it creeps, until darkness shows it again. A look ahead can miss more, since it uses your old slopes all through the dark, and knows nothing of crust that has yet to harden. Only the heat is certain.
 
@@ -27,8 +32,9 @@ The pencil is a guess. Many marks have no flame, since vents rest and marks neve
 - **A repeated key never burns you, or trips you on a dam that's on your map.** A key that repeats the last step or wait takes no such turn, however long after it comes. Enter can take that turn anyway, but only if no other key came between. A repeat can still trip you on a dam that you haven't seen.
 - **No key burns you before the warning.** No key, not even Enter, burns you in a turn that hasn't been marked as shown, and no key marks one. The timers that mark it, once its frame has been sent and the pause is over, are only tested. The pause waits for a terminal that has stalled, but it can't see a delay further along a connection.
 - **Stopping gives nothing away.** While a game is on, a step or a wait is stopped just when the heat threatens it and it's a repeat or came too soon, or when it's a repeat onto a dark dam that you remember. Any other is played. That each key reaches this rule, and which line the screen then shows, are only tested.
+- **t is just so many waits.** It leaves the game as that many single waits would, and never takes you past the next dawn or dusk where you stand, or runs out your time. In the fourth night it changes nothing. At any other time it goes all the way, unless it stops at heat underfoot or the game ends. It hurts you just when it begins with heat underfoot, in a turn that's marked as shown, and isn't a repeat of a wait, and then only once. A t straight after another changes nothing in the game. The advice line's words are only tested.
 - **Craters don't queue up.** After a key has made a crater, no key makes another until it has been marked as shown. That n and r work again then is only tested, and the time that a crater takes was only measured.
-- **One slip doesn't end a game.** The handler of keys quits a game in progress only at a y straight after a q, whatever the window's size. Only a step, a wait or Enter after a flinch changes the game, and never while the briefing, the question about quitting or a small window is in the way. Measuring the window and passing on the keys are only tested, and Ctrl-C always quits.
+- **One slip doesn't end a game.** The handler of keys quits a game in progress only at a y straight after a q, whatever the window's size. Only a step, a wait, t or Enter after a flinch changes the game, and never while the briefing, the question about quitting or a small window is in the way. Measuring the window and passing on the keys are only tested, and Ctrl-C always quits.
 - **The pencil knows only what you've seen and felt.** After a turn, the marks depend on just the old marks, where the vents are, your map, where you stand and the heat. They creep along your map's old slopes, every vent gets a `?`, `!` wins, a dark cell is marked just when it has a flame, and cool air rubs out just the cells that it should. That the marks you set out with are right is only tested.
 - **A flame loses its mark only by straying.** After a turn, a flame on the rock is unmarked only if it's in daylight, and either was unmarked before or has just crept where your map's slope didn't lead. So fresh sulfur is always marked, and cool air never rubs out a flame's mark.
 - **Looking changes nothing.** Neither p, a digit nor any key during a look ahead changes the crater, your memory or the marks. p and the digits end a flinch, and don't change what counts as a repeat. Only p on the map turns the pencil on or off, so it lasts through r and n. Which marks a look ahead shows is only tested.
@@ -41,6 +47,7 @@ Every crater can be crossed in time, with all the instruments and no injury. Bef
 ## What's only tested
 - That the screen tells the truth. Thirty games are played by keys, and at every turn the player's own screen is compared with a separate model: the symbol, age and color of each cell of rock, the underline over a covered dam, the heat warning by day and by night, where a repeat stops, the clock, the next creep, the advice's count of arrows, the instruments, the hearts and the ending.
 - That the pencil is drawn truly. At every fifth turn of those games, and at the end, each cell with the pencil on and in a look ahead is compared with a separate model of the marks. Twelve more games compare the marks at every turn, and follow each blob to check that only strays go unmarked.
+- That the screen after a t is true. At every tenth turn of the thirty games, and whenever there's heat underfoot, t is pressed in a copy of the game, and the map, the top row and the advice line are compared with the model.
 - That the map can be read with 256 colors, 16 or none, and that no mark has a flame's colors in them.
 - How dawn and dusk sweep across the crater.
 - That a seed leads to a crater, always the same one, and that its route is a shortest one.
