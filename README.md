@@ -21,25 +21,33 @@ She counts the arrows for you, in pencil, and p shows or hides her marks in the 
 The pencil is a guess. Many marks have no flame, since vents rest and marks never harden. **It can miss a flame** that creeps from a dark cell into a lit one, at the edge of dawn or dusk, if crust that you haven't seen has changed the dark cell's slope. The mark follows the old arrow, and the flame goes another way. That flame can then go unmarked, wherever it creeps, until darkness shows it again. A look ahead can miss more, since it uses your old slopes all through the dark, and knows nothing of crust that has yet to harden. Only the heat is certain.
 
 ## What's proved
-- **Heat comes first.** You're burned only by meeting a flame, and you felt heat before that step or wait. There are no false alarms, and the number of hot sides is exact. The only injury without heat is a fall on a dam in the dark. Putting the warning on the screen is only tested.
-- **Sulfur follows one set of rules.** Every second turn, each warm blob moves to its lowest neighbor, if one is lower, and cools by a step, and each cold one hardens where it lies and raises the ground. A tie goes to the first of north, east, south and west. None is lost, and none appears but at a vent. A turn does the same to the crater whatever you do or see. When a vent pours is only tested.
-- **What you see is true.** A lit cell's slope points just where its sulfur would go. A dark cell has a flame just when it has molten sulfur, and that gutters when any of it has fewer than two moves left. Each cell has 20 turns of day and 16 of night.
-- **Memory is never secretly updated.** A turn leaves your memory of a lit cell's flame, and of a dark cell's ground, just as it was, along with the time that you saw it. The other half of each cell is taken afresh from the crater, with the present time. That the memories you set out with are true is only tested.
-- **Ages are exact.** From the first turn on, a cell's age is the number of turns since its hidden half was last in sight. Drawing the digits is only tested.
+These rules are proved of the game's state. Two jobs around them are only tested: drawing that state on the screen, with its warnings, ages, colors and words, and seeing that each key sets off its own rule and nothing more. Keys with Ctrl or Alt, and arrows with Shift, don't count as keys here, and Ctrl-C always quits.
+
+### The crater and the trip
+- **Heat comes first.** You're burned only by meeting a flame, and you felt heat before that step or wait. There are no false alarms, and the number of hot sides is exact. The only injury without heat is a fall on a dam in the dark.
+- **Sulfur follows one set of rules,** whatever you do or see. Every second turn, each warm blob moves to the lowest rock beside it, if that's lower, and cools by a step. A tie goes to the first of north, east, south and west. Each cold blob hardens where it lies, and raises the ground. None is lost, and none appears but at a vent. When a vent pours is only tested.
+- **What you see is true.** A lit cell's slope points just where its sulfur would go. A dark cell has a flame just when it has molten sulfur, and the flame gutters when any of that has fewer than two moves left. Each cell has 20 turns of day and 16 of night.
+- **Memory is never secretly updated.** A turn leaves your memory of a lit cell's flame, and of a dark cell's ground, just as it was. What's in sight is taken afresh from the crater. That the memories you set out with are true is only tested.
+- **Ages are exact.** A cell's age is the number of turns since you last saw what's now hidden there.
 - **An action does just what it says.** A step takes you one cell that way if it's rock, even if you're hurt there, and you pack only the instrument that's there. You fall just when you step onto a dam in the dark and aren't burned. Each injury counts once, and none heals. A blocked step takes no time, and no action changes a game that's over.
 - **A game ends by its rules.** You start unhurt, in cool air, with 140 turns. A third injury loses, even at the exit. Otherwise you win just when you're at the exit with every instrument, even on the last turn.
-- **The colors have one meaning.** Rock and flames are dark on pale by day and pale on dark by night, so a remembered flame never has a live one's colors. The same goes for pencil marks. Only a flame is blue or violet, and only a dam has a full yellow background. This is about the functions that pick the colors, and a terminal with only 16 merges some of them. That each cell gets the right ones is only tested.
-- **A repeated key never burns you, or trips you on a dam that's on your map.** A key that repeats the last step or wait takes no such turn, however long after it comes. Enter can take that turn anyway, but only if no other key came between. A repeat can still trip you on a dam that you haven't seen.
-- **No key burns you before the warning.** No key, not even Enter, burns you in a turn that hasn't been marked as shown, and no key marks one. The timers that mark it, once its frame has been sent and the pause is over, are only tested. The pause waits for a terminal that has stalled, but it can't see a delay further along a connection.
-- **Stopping gives nothing away.** While a game is on, a step or a wait is stopped just when the heat threatens it and it's a repeat or came too soon, or when it's a repeat onto a dark dam that you remember. Any other is played. That each key reaches this rule, and which line the screen then shows, are only tested.
-- **t is just so many waits.** It leaves the game as that many single waits would, and never takes you past the next dawn or dusk where you stand, or runs out your time. In the fourth night it changes nothing. At any other time it goes all the way, unless it stops at heat underfoot or the game ends. It hurts you just when it begins with heat underfoot, in a turn that's marked as shown, and isn't a repeat of a wait, and then only once. A t straight after another changes nothing in the game. The advice line's words are only tested.
-- **Craters don't queue up.** After a key has made a crater, no key makes another until it has been marked as shown. That n and r work again then is only tested, and the time that a crater takes was only measured.
-- **One slip doesn't end a game.** The handler of keys quits a game in progress only at a y straight after a q, whatever the window's size. Only a step, a wait, t or Enter after a flinch changes the game, and never while the briefing, the question about quitting or a small window is in the way. Measuring the window and passing on the keys are only tested, and Ctrl-C always quits.
-- **The pencil knows only what you've seen and felt.** After a turn, the marks depend on just the old marks, where the vents are, your map, where you stand and the heat. They creep along your map's old slopes, every vent gets a `?`, `!` wins, a dark cell is marked just when it has a flame, and cool air rubs out just the cells that it should. That the marks you set out with are right is only tested.
-- **A flame loses its mark only by straying.** After a turn, a flame on the rock is unmarked only if it's in daylight, and either was unmarked before or has just crept where your map's slope didn't lead. So fresh sulfur is always marked, and cool air never rubs out a flame's mark.
-- **Looking changes nothing.** Neither p, a digit nor any key during a look ahead changes the crater, your memory or the marks. p and the digits end a flinch, and don't change what counts as a repeat. Only p on the map turns the pencil on or off, so it lasts through r and n. Which marks a look ahead shows is only tested.
+- **The colors have one meaning.** Rock, flames and pencil marks are dark on pale by day and pale on dark by night, so a remembered flame never has a live one's colors. Of those, only a flame is on blue or violet, and only a dam is on full yellow. A terminal with only 16 colors merges some of them.
 
-The proofs cover calls that return. They don't rule out a crash, or a search for a crater that never ends.
+### The keys
+- **No key burns you until the turn counts as shown,** not even Enter. A timer counts a turn as shown a twentieth of a second after its screen is sent, and no key can hurry that. The timer is only tested, and **it can't tell that you really saw the warning.** Over a slow connection, or on a slow or stalled terminal with 16 colors or none, a key can burn you before the warning appears.
+- **A repeated key never burns you, or trips you on a dam that's on your map.** If you repeat a step or a wait, however late, you stop short of that harm. Enter goes on anyway, but only if no other key came between. A repeat can still trip you on dams that you haven't seen, one after another. It's proved for presses in a row, or with only p or digits between them. That it's still a repeat after Enter or another key is only tested.
+- **Stopping gives nothing away.** While a game is on, a step or a wait is stopped in just two cases. Either the heat threatens it, and it's a repeat or the turn doesn't yet count as shown, or it's a repeat onto a dark dam that you remember.
+- **t is just so many waits.** It leaves the game as single waits for the same turns would. It never takes you past the next dawn or dusk where you stand, or runs out your time. In the fourth night it takes no time. Otherwise it goes all the way, unless there's heat underfoot or the game ends. A t straight after another changes nothing in the game.
+- **t hurts you only if you press it with heat underfoot,** and then only once. Even then it doesn't if your last move was a wait, or the turn doesn't yet count as shown.
+- **One slip doesn't end a game.** Once you've taken a turn, it takes q and then y to give up, whatever the window's size. Only a step, a wait, t, or Enter after a stop changes that game, and never while the briefing, the question about quitting or a small window is in the way. Measuring the window is only tested.
+- **Craters don't queue up.** After n or r has made a crater, no key makes another until that one counts as shown. That they work again then is only tested.
+
+### The pencil
+- **It knows only what you've seen and felt.** After a turn, the marks depend on just the old marks, where the vents are, your map, where you stand and the heat. At a creep they follow your map's slopes, every vent gets a `?`, and `!` wins where marks meet. A dark cell is marked just when it has a flame. Cool air rubs out the marks beside you if no side is hot, and your own unless there's heat underfoot. That the marks you set out with are right is only tested.
+- **A flame loses its mark only by straying,** which is creeping where your map's slope didn't lead. A flame has no mark only in daylight, and only if it has just strayed or already had none. So sulfur is always marked as it's poured, and cool air never rubs out a flame's mark.
+- **Looking changes nothing.** Neither p, a digit nor any key during a look ahead changes the crater, your memory or the marks. After p or a digit, Enter no longer takes a step that was stopped. Only p on the map turns the pencil on or off, so it lasts through r and n. Which marks a look ahead shows is only tested.
+
+The proofs don't rule out a crash, or a search for a crater that's slow or never ends.
 
 ## What's checked at run time
 Every crater can be crossed in time, with all the instruments and no injury. Before you're given one, a route of 70 to 100 turns is found and played through the real rules. That route is found by seeing everything, so it isn't promised that you can work it out from what you see.
