@@ -154,6 +154,29 @@ test "nor at one that's lit" {
   expect not screen.contains("You stop short")
 }
 
+// On crater 40, these keys leave her north of three dams that she hasn't seen, at night.
+const toward_new_dams = "   ddddssswwwww\rwwwwddddddwwd"
+
+test "a held key stops after each fall, and Enter goes on" {
+  held = toward_new_dams + "s".repeat(20)
+  (more, turns, hearts, stops) = each(
+    ("", 110, "♥♥♡", true),
+    ("\r", 109, "♥♡♡", false),
+    ("\rs", 109, "♥♡♡", true),
+    ("\rsps", 109, "♥♡♡", true),
+  )
+
+  screen = screen_after(40, one_at_a_time(held + more))
+  expect screen.contains("{turns} turns left") and screen.contains(hearts)
+  expect screen.contains("You stop after your fall. Press Enter to go on anyway.") == stops
+}
+
+test "a first press doesn't stop after a fall" {
+  screen = screen_after(40, one_at_a_time(toward_new_dams + "ssa"))
+  expect screen.contains("109 turns left") and screen.contains("♥♥♡")
+  expect screen.contains("HEAT on 1 side") and not screen.contains("Press Enter")
+}
+
 test "the top row says when the sulfur next creeps" {
   (keys, words) = each(("", "creep in 2"), (" ", "creep in 1"), ("  ", "creep in 2"))
   expect screen_after(each(0, 1), one_at_a_time(keys)).lines()[0].contains(words)
