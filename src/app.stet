@@ -84,6 +84,28 @@ pub fn App.insist(edit self) {
   @play(action)
 }
 
+// Once a step has made her fall, even one that took Enter, holding its key changes nothing more.
+pub proof fn a_held_key_falls_once(start: App, action: Action) {
+  spec fallen = after_insisting(after_acting(start, action))
+  spec held = after_acting(fallen, action)
+  claim if fallen.game.injuries > start.game.injuries and fallen.game.report.injury == :fall {
+    held.game == fallen.game and after_acting(held, action) == held
+  }
+}
+
+// These two are only for claims, like `after_wait`.
+fn after_acting(start: App, action: Action) -> App {
+  var later = start
+  later.act(action)
+  later
+}
+
+fn after_insisting(start: App) -> App {
+  var later = start
+  later.insist()
+  later
+}
+
 fn App.play(edit self, action: Action) {
   @flinch = none
   if @game.outcome() is none { @long_wait = none }

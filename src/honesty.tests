@@ -308,7 +308,7 @@ fn wander(edit rng: Rng, expedition: Expedition) -> List<Text> {
 
   player.session.send_keys("\r")
   var screen = player.read_screen(rock), met = List<Text>(), last_choice: Int? = none
-  var tally = Tally(models, trip.here)
+  var tally = Tally(models, trip.here), has_fallen = false
   loop {
     check_trip(models, trip, screen)
     for place, seen in screen.map { check_cell(models, trip.time, place, seen) }
@@ -357,18 +357,26 @@ fn wander(edit rng: Rng, expedition: Expedition) -> List<Text> {
       met.push(if falls { "fall" } else { "burn" })
     }
 
-    // She has to insist on a repeat that the heat or her map warns against, and on no other key.
+    // She has to insist on a repeat that the heat, her map or a fall warns against, and on no other
+    // key.
     is_risky = if to == here { is_hot[4] } else { is_hot[..4].has(true) }
     player.session.send_keys(["w", "d", "s", "a", " "][choice])
-    if last_choice == choice and (is_risky or is_mapped_dam) {
-      stop = if is_risky { "You flinch from the heat." } else { "You stop short of a dam." }
+    if last_choice == choice and (is_risky or is_mapped_dam or has_fallen) {
+      stop = if is_risky {
+        "You flinch from the heat."
+      } else if is_mapped_dam {
+        "You stop short of a dam."
+      } else {
+        "You stop after your fall."
+      }
+
       stopped = player.read_screen(rock)
       expect stopped.help.starts_with(stop) and stopped.top_line == screen.top_line
       met.push(stop)
       player.session.send_keys("\r")
     }
 
-    last_choice = choice
+    (last_choice, has_fallen) = (choice, falls)
 
     before = replace(edit screen, player.read_screen(rock))
     expect screen.news.contains("burns you") == is_burned
@@ -395,6 +403,7 @@ test "every symbol, age and warning on the screen is true, at every turn of many
   expect met.has("advice")
   expect met.has("fall") and met.has("You're too hurt") and met.has("The fifth dawn")
   expect met.has("You flinch from the heat.") and met.has("You stop short of a dam.")
+  expect met.has("You stop after your fall.")
   expect met.has("whole wait") and met.has("wait cut short")
   expect met.has("wait in a flame") and met.has("no time to wait")
   for hour in ["by day", "by night"] {

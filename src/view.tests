@@ -1,4 +1,5 @@
 // A Session runs the view with no terminal.
+import random
 import ./crater { Vent }
 import ./game { Expedition, Game, Station }
 import ./route
@@ -426,6 +427,34 @@ test "a held key stops at a dam under a letter or a flame, and the heat's line c
   expect player.app.game.position == 1 and player.app.game.injuries == 0
   _ = player.press("\r")
   expect player.app.game.position == 2 and player.app.game.injuries == 1
+}
+
+// It's night, and since dusk a dam has grown on every cell but hers, in the top-left corner.
+fn among_new_dams() -> Player {
+  cells = [at(1, 0), at(2, 0), at(3, 0), at(0, 1), at(1, 1), at(2, 1), at(0, 2), at(1, 2)]
+  vents = cells.map(cell => Vent { cell, warmth: 0, pours: 2, rests: 98, head_start: 70 })
+  crater = sketch(["5555~55", "555", "55"], vents)
+  stations = [Station { instrument: :camera, cell: 5 }]
+  game = Game.new(Expedition { crater, start: 0, exit: 6, stations })
+  var player = Player { app: App.with_game(0, game), session: ui.Session.new((80, 24)) }
+  expect player.press("\r" + " \r".repeat(25)).contains("Cool air")
+  player
+}
+
+test "whatever came before, no key that's held makes her fall twice" {
+  var rng = random.new(0), falls = 0
+  start = among_new_dams().app
+  for _ in 0..40 {
+    var player = Player { app: start, session: ui.Session.new((80, 24)) }
+    for _ in 0..6 {
+      injuries = player.app.game.injuries
+      _ = player.press(Tap.all[rng.below(Tap.all.size)].key.repeat(3))
+      expect player.app.game.injuries <= injuries + 1
+      falls += player.app.game.injuries - injuries
+    }
+  }
+
+  expect falls >= 20
 }
 
 test "every capital does what its small letter does, on every page and after that letter" {
