@@ -8,7 +8,7 @@ A turn-based game for the terminal. Fetch five instruments from a sulfur crater,
 
 It needs a UTF-8 terminal of at least 80 by 24, and looks best with 256 colors or more. Arrows, WASD or HJKL walk, Space waits, t waits for dawn or dusk, p shows your pencil marks, 1 to 9 look ahead, ? shows the rules (and ? again the pencil's), and q quits. Caps Lock makes no difference. After a game, r plays the same crater again, and n a new one.
 
-Sulfur creeps one cell along the arrows every second turn, so by day you have to work out where last night's flames have got to: half their age in arrows, rounded up when the top row says "creep in 2", and down at "creep in 1". It hardens into dams, which turn later flows aside and trip you in the dark. Heat warns you of a flame one step away, but doesn't say on which side. If you repeat a key where that might burn you, or trip you on a dam that's on your map, you stop short, and Enter takes the step anyway. Where the heat threatens, you also flinch at any key, even Enter, that comes before the turn's warning has been drawn. A terminal doesn't say what it has drawn, so a pause of a twentieth of a second after the frame is sent stands in for that. Three injuries end the trip.
+Sulfur creeps one cell along the arrows every second turn, so by day you have to work out where last night's flames have got to: half their age in arrows, rounded up when the top row says "creep in 2", and down at "creep in 1". It hardens into dams, which turn later flows aside and trip you in the dark. Heat warns you of a flame one step away, but doesn't say on which side. If you repeat a key where that might burn you, or trip you on a dam that's on your map, or repeat the step on which you've just fallen, you stop short, and Enter takes the step anyway. Where the heat threatens, you also flinch at any key, even Enter, that comes before the turn's warning has been drawn. A terminal doesn't say what it has drawn, so a pause of a twentieth of a second after the frame is sent stands in for that. Three injuries end the trip.
 
 ## Waiting for dawn or dusk
 t waits till the light changes where you stand, which is the number of turns that the top row gives. They pass at once, each as an ordinary wait, and the advice line then says how many there were. Heat at your sides doesn't disturb you, but **t stops early at heat underfoot**, so that you see the warning before a flame reaches you. If that warning is already up, t's first turn burns you just when Space would, and otherwise no turn passes.
@@ -35,8 +35,9 @@ These rules are proved of the game's state. Two jobs around them are only tested
 
 ### The keys
 - **No key burns you until the turn counts as shown,** not even Enter. A timer counts a turn as shown a twentieth of a second after its screen is sent, and no key can hurry that. The timer is only tested, and **it can't tell that you really saw the warning.** Over a slow connection, or on a slow or stalled terminal with 16 colors or none, a key can burn you before the warning appears.
-- **A repeated key never burns you, or trips you on a dam that's on your map.** If you repeat a step or a wait, however late, you stop short of that harm. Enter goes on anyway, but only if no other key came between. A repeat can still trip you on dams that you haven't seen, one after another. It's proved for presses in a row, or with only p or digits between them. That it's still a repeat after Enter or another key is only tested.
-- **Stopping gives nothing away.** While a game is on, a step or a wait is stopped in just two cases. Either the heat threatens it, and it's a repeat or the turn doesn't yet count as shown, or it's a repeat onto a dark dam that you remember.
+- **A repeated key never burns you, or trips you on a dam that's on your map.** If you repeat a step or a wait, however late, you stop short of that harm. Enter goes on anyway, but only if no other key came between. A repeat can still trip you on a dam that you haven't seen. It's proved for presses in a row, or with only p or digits between them. That it's still a repeat after Enter or another key is only tested.
+- **A held key never makes you fall twice running.** Once a step has made you fall, even one that took Enter, repeating it changes nothing in the game. That's proved for presses in a row.
+- **Stopping gives nothing away.** While a game is on, a step or a wait is stopped in just three cases: the heat threatens it, and it's a repeat or the turn doesn't yet count as shown; it's a repeat onto a dark dam that you remember; or it's a repeat of the step on which you fell in your latest turn.
 - **t is just so many waits.** It leaves the game as single waits for the same turns would. It never takes you past the next dawn or dusk where you stand, or runs out your time. In the fourth night it takes no time. Otherwise it goes all the way, unless there's heat underfoot or the game ends. A t straight after another changes nothing in the game.
 - **t hurts you only if you press it with heat underfoot,** and then only once. Even then it doesn't if your last move was a wait, or the turn doesn't yet count as shown.
 - **One slip doesn't end a game.** Once you've taken a turn, it takes q and then y to give up, whatever the window's size. Only a step, a wait, t, or Enter after a stop changes that game, and never while the briefing, the question about quitting or a small window is in the way. Measuring the window is only tested.

@@ -1,7 +1,7 @@
 // The state of the program, and what the player can do to it.
 import ./briefing { Page }
 import ./game { Action, Game }
-import ./grid { Cell }
+import ./grid { Cell, Direction }
 import ./light
 import ./memory { Memory }
 import ./route
@@ -19,6 +19,7 @@ pub type App {
   pub shows_pencil: Bool = false,
   pub readonly last_action: Action? = none,  // of the latest key that had one, played or not
   pub readonly flinch: Action? = none,  // what the latest key would have done, but for the risk
+  pub readonly fall_step: Direction? = none,  // of her latest turn, if she fell in it
   pub readonly long_wait: LongWait? = none,  // until her next step or wait
   pub follows_t: Bool = false,  // whether the latest key was t, played or not
   pub sent_time: Size? = none,  // of the latest turn whose map has gone to the terminal
@@ -37,9 +38,10 @@ pub fn App.with_game(seed: Int, take game: Game) -> App { App { seed, game } }
 pub fn App.is_shown(self) -> Bool { @shown_time == @game.memory.time }
 
 // Plays a key's action, unless she may not have meant the risk. She flinches from the heat until
-// its warning has been shown, and from a repeat into the heat or onto a dam that she remembers. A
-// terminal doesn't say that a key is held, and timing can't tell either, since keyboards differ and
-// terminals stall. So every such repeat takes another key to `insist`.
+// its warning has been shown, and from a repeat into the heat, onto a dam that she remembers or of
+// the step on which she has just fallen. A terminal doesn't say that a key is held, and timing
+// can't tell either, since keyboards differ and terminals stall. So every such repeat takes another
+// key to `insist`.
 pub fn App.act(edit self, action: Action) {
   spec before = old self
   spec is_repeat = before.last_action == action
@@ -50,17 +52,21 @@ pub fn App.act(edit self, action: Action) {
     @game.report.injury != :burn
   }
 
-  // Whether she stops follows from just her keys, the screen, the heat and her map.
+  // Whether she stops follows from just her keys, the screen, the heat, her map and her fall.
   spec fears_heat = (is_repeat or not before.is_shown()) and before.game.heat().threatens(action)
   spec fears_dam = is_repeat and is_onto_old_dam(before.game.memory, before.game.position, action)
-  claim (@flinch is not none) == (before.game.outcome() is none and (fears_heat or fears_dam))
+  spec fears_fall = is_repeat and action is :walk(way) and before.fall_step == way
+  claim (@flinch is not none)
+    == (before.game.outcome() is none and (fears_heat or fears_dam or fears_fall))
+  claim @fall_step == fall_step_after(before, action, @game)
   claim if @flinch is none { Game.act(action: action) called } else { @game == before.game }
   claim Game.act.calls.size <= 1
 
   may_be_held = @last_action == action
   @last_action = action
   is_too_hot = (may_be_held or not @is_shown()) and @game.heat().threatens(action)
-  if @game.outcome() is none and (is_too_hot or (may_be_held and @faces_dam(action))) {
+  may_trip = may_be_held and (@faces_dam(action) or (action is :walk(way) and @fall_step == way))
+  if @game.outcome() is none and (is_too_hot or may_trip) {
     @flinch = action
   } else {
     @play(action)
@@ -77,6 +83,7 @@ pub fn App.insist(edit self) {
   }
 
   claim if before.flinch is none { self == before }
+  claim if before.flinch is some(action) { @fall_step == fall_step_after(before, action, @game) }
   claim if not before.is_shown() and @game != before.game { @game.report.injury != :burn }
 
   action = @flinch else return
@@ -85,31 +92,41 @@ pub fn App.insist(edit self) {
 }
 
 // Once a step has made her fall, even one that took Enter, holding its key changes nothing more.
-pub proof fn a_held_key_falls_once(start: App, action: Action) {
-  spec fallen = after_insisting(after_acting(start, action))
-  spec held = after_acting(fallen, action)
-  claim if fallen.game.injuries > start.game.injuries and fallen.game.report.injury == :fall {
-    held.game == fallen.game and after_acting(held, action) == held
+// This is only for its claim, since a lemma can't call a method that edits.
+pub fn a_held_key_falls_once(start: App, action: Action, repeats: Size) -> Bool {
+  claim result
+
+  var held = start
+  held.act(action)
+  held.insist()
+  fallen = held.game
+  if fallen.injuries == start.game.injuries or fallen.report.injury != :fall { return true }
+
+  for _ in 0..repeats {
+    invariant held.game == fallen and held.last_action == action
+    invariant action is :walk(way) and held.fall_step == way
+
+    held.act(action)
   }
-}
 
-// These two are only for claims, like `after_wait`.
-fn after_acting(start: App, action: Action) -> App {
-  var later = start
-  later.act(action)
-  later
-}
-
-fn after_insisting(start: App) -> App {
-  var later = start
-  later.insist()
-  later
+  held.game == fallen
 }
 
 fn App.play(edit self, action: Action) {
   @flinch = none
   if @game.outcome() is none { @long_wait = none }
+  time = @game.memory.time
   @game.act(action)
+  if @game.memory.time > time {
+    @fall_step = if action is :walk(way) and @game.report.injury == :fall { way } else { none }
+  }
+}
+
+// She remembers a step just if she fell on it, and until another turn passes.
+spec fn fall_step_after(before: App, action: Action, now: Game) -> Direction? {
+  if now.turns_left() == before.game.turns_left() { return before.fall_step }
+  :walk(way) = action else return none
+  if now.injuries > before.game.injuries and now.report.injury == :fall { way } else { none }
 }
 
 // Waits till the light changes where she stands, unless her time would run out by then. Each turn
@@ -198,7 +215,7 @@ fn after_wait(start: Game) -> Game {
 }
 
 // Only her map counts, or stopping would give away a dam that she hasn't seen.
-fn App.faces_dam(self, action: Action) -> Bool {
+pub fn App.faces_dam(self, action: Action) -> Bool {
   :walk(direction) = action else return false
   cell = grid.neighbor(@game.position, direction) else return false
   ground = @game.memory.sightings[cell].ground else return false

@@ -216,7 +216,8 @@ fn key_help(app: App) -> List<Run> {
       return status.warning("You flinch from the heat. Press Enter to do it anyway.")
     }
 
-    return status.warning("You stop short of a dam. Press Enter to go on anyway.")
+    reason = if app.faces_dam(action) { "short of a dam" } else { "after your fall" }
+    return status.warning("You stop {reason}. Press Enter to go on anyway.")
   }
 
   walk = if app.game.outcome() is none { "arrows walk  Space waits  " } else { "" }

@@ -457,6 +457,22 @@ test "whatever came before, no key that's held makes her fall twice" {
   expect falls >= 20
 }
 
+test "after a fall she stops whatever lies ahead, but only at a repeat of that step" {
+  (keys, stops) = each(
+    ("dd", true),
+    ("ss\rs", true),  // The crater's wall is ahead.
+    ("ss\rs\rs", true),
+    ("dw?dd", true),
+    ("dwd", false),
+    ("d?ss", false),
+    ("d  ", false),
+    ("d ?dd", false),
+  )
+
+  var player = among_new_dams()
+  expect player.press(keys).contains("You stop after your fall.") == stops
+}
+
 test "every capital does what its small letter does, on every page and after that letter" {
   (start, _) = after_typing(each("", "?", "??", "d", "dq", "2", ".".repeat(140)))
   for code in 0..26 {
@@ -496,6 +512,11 @@ test "every bottom line is whole, and apart from a whole number of any length" {
     seed = Int.min_value() / 10.pow(digits)
     expect bottom_row(seed, game, keys).words().list().join(" ") == "{line} #{seed}"
   }
+}
+
+test "the line after a fall is whole too" {
+  expect bottom_row(Int.min_value(), among_new_dams().app.game, "dd").words().list().join(" ")
+    == "You stop after your fall. Press Enter to go on anyway. #{Int.min_value()}"
 }
 
 test "the pencil is off at first, and stays as it's set through r and n" {
