@@ -345,6 +345,26 @@ test "in the fourth night there's no time for t, but Space still waits" {
   expect on_crater_0(keys + "t ").text().contains(" 15 turns left")
 }
 
+fn top_row(frame: tui.Frame) -> Text { frame.text().lines()[0].trim() }
+
+test "at the exit in the fourth night, no dawn is promised, and time runs out at the west rim's" {
+  keys = "wwwwddddddddddddwwwwwdddddddssssdddddsssssd" + "tp".repeat(8)
+  expect top_row(on_crater_0(keys)).starts_with("Night 4 of 4   8 turns left   creep in 2")
+  expect on_crater_0(keys + " ".repeat(8))
+    .text()
+    .contains("The fifth dawn reaches the west rim, and the helicopter leaves without you.")
+}
+
+test "the top row counts down to every dawn and dusk before that one" {
+  (waits, words) = each(
+    (5, "Night 3 of 4   dawn here in 16   52 turns left"),
+    (6, "Day 4 of 4   dusk here in 20   36 turns left"),
+    (7, "Night 4 of 4   16 turns left"),
+  )
+
+  expect top_row(on_crater_0("tp".repeat(waits))).starts_with(words)
+}
+
 test "t ends a flinch, and heat at her side doesn't disturb it" {
   flinched = on_crater_0("dsssdd").text()
   expect flinched.contains("You flinch") and flinched.contains("135 turns left")

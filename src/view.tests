@@ -138,6 +138,14 @@ test "the briefing says how far an old flame has moved" {
   expect page.contains(`half its age, rounded up at "creep in 2" and down at "creep in 1"`)
 }
 
+test "the briefing says when time runs out" {
+  var player = Player()
+  page = player.press("").lines().map(line => line.trim()).join(" ")
+  expect page.contains(
+    "Time runs out when the fifth dawn reaches the west rim, before the exit sees"
+  )
+}
+
 test "the briefing explains t" {
   var player = Player()
   expect player.press("").lines()[5].trim()
