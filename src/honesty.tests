@@ -224,6 +224,8 @@ fn clock(time: Int, here: Reading) -> Text {
   day = (time - since_dawn) / 36
   if here.is_lit {
     "Day {day} of 4 dusk here in {20 - since_dawn} "
+  } else if day == 4 {
+    "Night 4 of 4 {180 - time} turn"
   } else {
     "Night {day} of 4 dawn here in {36 - since_dawn} "
   }

@@ -1,5 +1,5 @@
 import ./game { Expedition, Station }
-import ./sketches { sketch, spurt }
+import ./sketches { at, sketch, spurt }
 
 fn plain(runs: [Run]) -> Text { runs.map(run => run.text).join("").trim() }
 
@@ -14,6 +14,27 @@ test "the line says how many sides are hot, and whether it's safe to stay" {
 test "heat knows nothing of dams, so its line only says what will burn her" {
   line = plain(heat_line(Heat { sides: each(0..=4), is_underfoot: each(false, true) }))
   for sentence in line.split_text(". ").list()[1..] { expect sentence.contains("burn you") }
+}
+
+test "the top row counts down to each change of light that comes while the game is on, and no other" {
+  // Between them, these cells get dawn at every time that any does.
+  start = if each(true, false) { at(3 * each(0..9), 9) } else { at(25, each(0, 2)) }
+  crater = sketch(List.filled(19, "5".repeat(26)).map(line => line[..]))
+  stations = [Station { instrument: :camera, cell: 1 }]
+  var state = Game.new(Expedition { crater, start, exit: 0, stations })
+  var rows = List<(Bool, Text)>()
+  while state.outcome() is none {
+    rows.push((state.memory.is_lit(start), plain(clock(state))))
+    state.act(:wait)
+  }
+
+  for turn, (is_lit, row) in rows {
+    if rows[turn..].find_where(later => later.0 != is_lit) is some(turns) {
+      expect row.contains("   {if is_lit { "dusk" } else { "dawn" }} here in {turns}   ")
+    } else {
+      expect row.starts_with("Night 4 of 4   {140 - turn} turn")
+    }
+  }
 }
 
 test "an instrument can be snatched from a flame, at the cost of a heart" {
