@@ -1,6 +1,6 @@
 # Blue Fire, Gray Ground
 
-A turn-based game for the terminal. Fetch five instruments from a sulfur crater, and get out before the fifth dawn. Daylight shows the ground but hides the flames, and darkness shows the flames but hides the ground. So half of every cell is a memory, and the small number in the cell says how many turns old it is.
+A turn-based game for the terminal. Fetch five instruments from a sulfur crater, and get out in 140 turns. Time runs out when the fifth dawn reaches the west rim, before the exit sees it. Daylight shows the ground but hides the flames, and darkness shows the flames but hides the ground. So half of every cell is a memory, and the small number in the cell says how many turns old it is.
 
     stet build            # builds tmp/main
     tmp/main              # plays a random crater
@@ -58,6 +58,6 @@ Every crater can be crossed in time, with all the instruments and no injury. Bef
 - That the pencil is drawn truly. At every fifth turn of those games, and at the end, each cell with the pencil on and in a look ahead is compared with a separate model of the marks. Twelve more games compare the marks at every turn, and follow each blob to check that only strays go unmarked.
 - That the screen after a t is true. At every tenth turn of the thirty games, and whenever there's heat underfoot, t is pressed in a copy of the game, and the map, the top row and the advice line are compared with the model.
 - That the map can be read with 256 colors, 16 or none, and that no mark has a flame's colors in them.
-- How dawn and dusk sweep across the crater.
+- How dawn and dusk sweep across the crater, and that the top row counts down to just those that come while the game is on.
 - That a seed leads to a crater, always the same one, and that its route is a shortest one.
 - Which key does what, capitals included, that any crater's number fits beside the bottom line, and putting the terminal back.

@@ -6,8 +6,9 @@ const capitals = ascii_set_where(c => c is 'A'..='Z' | ' ')
 pub type Page = rules | pencil
 
 const rules = """
-  Fetch your five instruments (S T G M C) and get out at X before the fifth
-  dawn. You are @. Each step or wait is one turn. Three injuries end the trip.
+  Fetch your five instruments (S T G M C) and get out at X. Time runs out when
+  the fifth dawn reaches the west rim, before the exit sees it. You are @.
+  Each step or wait is one turn. Three injuries end the trip.
   Arrows, WASD or HJKL walk. Space waits. ? shows this page, and q quits.
   t waits till dawn or dusk here, or heat underfoot, but not twice in a row.
 
@@ -19,7 +20,6 @@ const rules = """
   one cell along the arrows, seen or not. So an old flame has moved on by half
   its age, rounded up at "creep in 2" and down at "creep in 1" (see the top
   row), and more may be behind it. It pools in hollows (·) and by the lake.
-
   DAMS grow where it gutters (▴) and hardens, and turn later flows aside. You
   can climb a dam (⇑ ⇒ ⇓ ⇐ #) in the light. Step on one in the dark, and you
   fall. Watch where flames gutter at night: your memory won't show new dams.

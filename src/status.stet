@@ -25,13 +25,18 @@ pub fn clock(state: Game) -> List<Run> {
 
   if state.turns_left() == 0 { return [left] }
 
+  // Time runs out at the west rim's fifth dawn, so she never sees her own.
+  day = light.day_number(here, time)
+  countdown = if is_lit or day < game.days {
+    "   {change} here in {light.turns_to_change(here, time)}"
+  } else {
+    ""
+  }
+
   creep = if state.outcome() is none { "   creep in {crater.turns_to_creep(time)}" } else { "" }
   [
-    Run {
-      text: "{part} {light.day_number(here, time)} of {game.days}",
-      style: if is_lit { sunny } else { starry },
-    },
-    Run { text: "   {change} here in {light.turns_to_change(here, time)}   " },
+    Run { text: "{part} {day} of {game.days}", style: if is_lit { sunny } else { starry } },
+    Run { text: "{countdown}   " },
     left,
     Run { text: creep },
   ]
@@ -121,7 +126,8 @@ pub fn verdict(state: Game, outcome: Outcome) -> List<Run> {
   (text, style) = match outcome {
     :escaped => ("You're out with every instrument, {spare} to spare and {injuries}.", green)
     :too_hurt => ("You're too hurt to go on, and radio for rescue.", red)
-    :out_of_time => ("The fifth dawn breaks, and the helicopter leaves without you.", red)
+    :out_of_time =>
+      ("The fifth dawn reaches the west rim, and the helicopter leaves without you.", red)
   }
 
   [Run { text: " {text} ", style: Style { ..style, reverse: true } }]

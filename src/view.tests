@@ -103,7 +103,7 @@ test "the crater that she's given is the one whose route was checked" {
 
 test "she's told when the way is blocked, and when time has run out" {
   expect after_typing("a").1.contains("You can't go that way.")
-  expect after_typing(".".repeat(140)).1.contains("The fifth dawn breaks")
+  expect after_typing(".".repeat(140)).1.contains("The fifth dawn reaches the west rim")
 }
 
 test "in a window that's too small, she stays where she is" {
@@ -148,7 +148,7 @@ test "the briefing says when time runs out" {
 
 test "the briefing explains t" {
   var player = Player()
-  expect player.press("").lines()[5].trim()
+  expect player.press("").lines()[6].trim()
     == "t waits till dawn or dusk here, or heat underfoot, but not twice in a row."
 }
 
