@@ -365,6 +365,20 @@ test "the top row counts down to every dawn and dusk before that one" {
   expect top_row(on_crater_0("tp".repeat(waits))).starts_with(words)
 }
 
+test "the advice comes back for the walk out" {
+  // Enter does nothing unless she has stopped.
+  to_last = "..wwwddddddddssssssadddddddsdsswwddwwwwwdwawaaaawwww".char_list()
+    .flat_map(key => ["{key}", "\r"])
+  (more, turns, line) = each(
+    ("", 88, "You pack the magnetometer. Now get out at X."),
+    ("d", 87, "The flames are a memory. They've moved half their age in arrows, rounded down."),
+    ("dp", 87, "The pencil is a guess. ! is a flame you've tracked, and ? may be fresh sulfur."),
+  )
+
+  screen = screen_after(17, to_last + one_at_a_time(more))
+  expect screen.contains("{turns} turns left") and screen.lines()[21].trim() == line
+}
+
 test "t ends a flinch, and heat at her side doesn't disturb it" {
   flinched = on_crater_0("dsssdd").text()
   expect flinched.contains("You flinch") and flinched.contains("135 turns left")
