@@ -1,4 +1,6 @@
-import ./game { Expedition, Station }
+import random
+import ./game { Action, Expedition, Station }
+import ./grid { Direction }
 import ./sketches { at, sketch, spurt }
 
 fn plain(runs: [Run]) -> Text { runs.map(run => run.text).join("").trim() }
@@ -54,10 +56,38 @@ test "at the exit too soon, she's told why she can't leave" {
   expect plain(news(state)) == "Fetch every instrument first."
 }
 
-test "after a long wait, she's still told where to go, and the line fits" {
-  (exit, goal) = each((1, "Now get out at X."), (0, "Fetch every instrument first."))
-  stations: List<Station> = if exit == 0 { [Station { instrument: :camera, cell: 2 }] } else { [] }
-  state = Game.new(Expedition { crater: sketch(["555"]), start: 0, exit, stations })
+test "after a long wait at the exit, she's still told why she can't leave, and the line fits" {
+  stations = [Station { instrument: :camera, cell: 2 }]
+  state = Game.new(Expedition { crater: sketch(["555"]), start: 0, exit: 0, stations })
   line = plain(news(state, long_wait: each(LongWait.no_time, LongWait.passed(20, true))))
-  expect line.ends_with(goal) and line.char_count() <= 78
+  expect line.ends_with("Fetch every instrument first.") and line.char_count() <= 78
+}
+
+test "on the walk out, the line is just as it would be with an instrument left to fetch" {
+  // She wanders among a flame and a dam. The exit and the camera are beyond the lake.
+  crater = sketch(["555~55", "555"], [spurt(2, warmth: 200), spurt(at(2, 1), warmth: 0, pours: 2)])
+  near = Station { instrument: :gas_sampler, cell: 1 }
+  far = Station { instrument: :camera, cell: 4 }
+  var done = Game.new(Expedition { crater, start: 0, exit: 5, stations: [near] })
+  var busy = Game.new(Expedition { crater, start: 0, exit: 5, stations: [near, far] })
+  var rng = random.new(each(0..8))
+  while done.outcome() is none {
+    action: Action = if Direction.all.get(rng.below(8)) is some(way) { :walk(way) } else { :wait }
+    done.act(action)
+    busy.act(action)
+    for long_wait in [none, LongWait.no_time, LongWait.passed(20, true)] {
+      for shows_marks in [false, true] {
+        usual = plain(news(busy, shows_marks, long_wait))
+        goal = if usual.contains("You pack") and done.outcome() is none {
+          " Now get out at X."
+        } else {
+          ""
+        }
+
+        expect plain(news(done, shows_marks, long_wait)) == usual + goal
+      }
+    }
+  }
+
+  expect done.stations.is_empty()
 }
