@@ -28,6 +28,7 @@
 - A tie between lowest neighbors goes to the first of north, east, south and west. Sulfur never enters the lake, and nor does she.
 - Each hardened blob adds a layer of crust, which raises the ground. One layer is safe, and two or more are a dam. She can climb a dam that's lit, but falls if she steps onto one in the dark. She can stay on a dam in the dark, or step off it.
 - While a game is on, the top row says "creep in 1" if the coming turn moves the sulfur, and else "creep in 2". By day the advice names the rounding for the present turn, and the briefing gives both. While marks are shown, it says that the pencil is a guess instead.
+- "Now get out at X." shows only with the news that she has packed the last instrument. After that, the line is as at any other time.
 - Wherever the top row says "Night 4 of 4", it leaves out "dawn here in N".
 - A flame gutters when any sulfur in its cell has fewer than two moves left.
 - A cell burns her if it has a flame at the start or the end of her turn, so she can't trade places with one. Heat counts the same cells, and says on how many sides they are and whether one is at her feet, but gives no direction.

@@ -93,7 +93,7 @@ pub fn news(state: Game, shows_marks: Bool = false, long_wait: LongWait? = none)
   }
 
   if state.outcome() is none {
-    if state.stations.is_empty() {
+    if report.found is not none and state.stations.is_empty() {
       runs.push(Run { text: "Now get out at X.", style: green })
     } else if state.position == state.exit {
       runs.push(Run { text: "Fetch every instrument first." })
