@@ -94,13 +94,13 @@ test "with no seed, it plays a random crater and shows its number" {
 
 fn one_at_a_time(keys: Str) -> List<Text> { keys.char_list().map(key => "{key}") }
 
-// Closes the briefing, and sends a burst of keys every half second. Returns the last screen.
-fn screen_after(seed: Int, bursts: [Text]) -> Text {
+// Closes the briefing, and sends a burst of keys after each gap. Returns the last screen.
+fn screen_after(seed: Int, bursts: [Text], gap: Duration = 500ms) -> Text {
   run_as_written()
   Env.arguments = ["--seed", "{seed}"]
   Stdin.after(500ms, "\r")
-  for i, burst in bursts { Stdin.after(500ms * (i + 2), burst) }
-  Stdin.after(500ms * (bursts.size + 2), "\x03")
+  for i, burst in bursts { Stdin.after(500ms + gap * (i + 1), burst) }
+  Stdin.after(1s + gap * bursts.size, "\x03")
   expect main() == 130
   last_screen()
 }
@@ -404,4 +404,30 @@ test "t only comes back from a look ahead, or takes back the question" {
   expect taken_back.runs() == on_crater_0("d").runs()
   expect taken_back.text().contains("139 turns left")
   expect bottom_line(taken_back).contains("  t dawn/dusk  ")
+}
+
+// Her column and row on crater 0, after a d and then these bursts.
+fn place_after(bursts: [Text], gap: Duration) -> (Int, Int) {
+  Stdout.out.clear()
+  for row, line in screen_after(0, ["d"] + bursts, gap).lines()[1..20] {
+    if line.char_list().find('@') is some(at) { return (at / 3, row) }
+  }
+
+  panic("she isn't on the map")
+}
+
+test "an arrow that arrives in pieces walks its own way" {
+  (front, rest, place) = each(
+    ("\x1b", "[A", (1, 8)),
+    ("\x1b", "OA", (1, 8)),
+    ("\x1b[", "A", (1, 8)),
+    ("\x1b", "[D", (0, 9)),
+  )
+
+  expect place_after([front, rest], gap: each(80ms, 200ms)) == place
+}
+
+test "a plain A, or an a some time after Escape, walks west" {
+  expect place_after(["A"], gap: 200ms) == (0, 9)
+  expect place_after(["\x1b", "a"], gap: each(80ms, 200ms)) == (0, 9)
 }
