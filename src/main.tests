@@ -431,3 +431,22 @@ test "a plain A, or an a some time after Escape, walks west" {
   expect place_after(["A"], gap: 200ms) == (0, 9)
   expect place_after(["\x1b", "a"], gap: each(80ms, 200ms)) == (0, 9)
 }
+
+test "however its bytes are spread out, a key's sequence does just what it does whole" {
+  // Both forms of each arrow, and keys that do nothing but whose parts would walk or look ahead.
+  sequences =
+    "[C OC [A OA [D [B OD OB OC [1;2A [1;5D [H OH OS [15~ [3~ [A".words().map(rest => "\x1b{rest}")
+  cut = each(0..6)  // 0 is for a gap after every byte.
+  pieces = sequences.flat_map(sequence => if cut == 0 {
+    one_at_a_time(sequence)
+  } else {
+    [sequence.first_bytes(cut), sequence.last_bytes(max(sequence.size - cut, 0))]
+      .map(piece => "{piece}")
+      .filter(piece => not piece.is_empty())
+  })
+
+  whole = screen_after(0, sequences)
+  Stdout.out.clear()
+  expect screen_after(0, pieces, gap: each(30ms, 80ms, 3s)) == whole
+  expect whole.contains("130 turns left")
+}
