@@ -46,6 +46,7 @@
 - After t, the advice gives way to "You wait 16 turns.", with the number that passed, and any burn. In the fourth night t takes no time, and that line is "There's no time to wait for dawn." Either lasts until her next step or wait, even a blocked step, but not one that she flinches from.
 - t does nothing once the game is over, or straight after another t, even one that only closed the briefing or a question, came back from looking ahead or came while the window was too small. Any other plain key makes it work again. The key help names t while a game is under way.
 - A capital does what its small letter does, and is the same key for a repeat. An arrow with Shift, Alt or Ctrl is ignored.
+- Digits and semicolons straight after Escape and [ or O aren't keys either, and nor is the letter that follows them. An Escape that comes 50 ms or more ahead of the rest of its arrow counts as a press of Escape too.
 - The crater's number and the bottom line are both whole, with a space between them, for every seed and beside the question about quitting too.
 - In a window under 80 by 24 the game waits, and only q and the answer to its question work.
 - She never starts in the heat, and a crater's best route takes 70 to 100 turns.

@@ -6,7 +6,7 @@ A turn-based game for the terminal. Fetch five instruments from a sulfur crater,
     tmp/main              # plays a random crater
     tmp/main --seed 12    # plays crater 12. A crater's number is in the corner of the screen
 
-It needs a UTF-8 terminal of at least 80 by 24, and looks best with 256 colors or more. Arrows, WASD or HJKL walk, Space waits, t waits for dawn or dusk, p shows your pencil marks, 1 to 9 look ahead, ? shows the rules (and ? again the pencil's), and q quits. Caps Lock makes no difference. After a game, r plays the same crater again, and n a new one.
+It needs a UTF-8 terminal of at least 80 by 24, and looks best with 256 colors or more. Arrows, WASD or HJKL walk, Space waits, t waits for dawn or dusk, p shows your pencil marks, 1 to 9 look ahead, ? shows the rules (and ? again the pencil's), and q quits. Caps Lock makes no difference. An arrow that arrives in pieces, as it can over a slow connection, still walks its own way. For that, a letter straight after Escape and `[` or `O` never counts as a letter key, however late it comes. After a game, r plays the same crater again, and n a new one.
 
 Sulfur creeps one cell along the arrows every second turn, so by day you have to work out where last night's flames have got to: half their age in arrows, rounded up when the top row says "creep in 2", and down at "creep in 1". It hardens into dams, which turn later flows aside and trip you in the dark. Heat warns you of a flame one step away, but doesn't say on which side. If you repeat a key where that might burn you, or trip you on a dam that's on your map, or repeat the step on which you've just fallen, you stop short, and Enter takes the step anyway. Where the heat threatens, you also flinch at any key, even Enter, that comes before the turn's warning has been drawn. A terminal doesn't say what it has drawn, so a pause of a twentieth of a second after the frame is sent stands in for that. Three injuries end the trip.
 
@@ -60,4 +60,4 @@ Every crater can be crossed in time, with all the instruments and no injury. Bef
 - That the map can be read with 256 colors, 16 or none, and that no mark has a flame's colors in them.
 - How dawn and dusk sweep across the crater, and that the top row counts down to just those that come while the game is on.
 - That a seed leads to a crater, always the same one, and that its route is a shortest one.
-- Which key does what, capitals included, that any crater's number fits beside the bottom line, and putting the terminal back.
+- Which key does what, even as a capital or in pieces, that any crater's number fits beside the bottom line, and putting the terminal back.

@@ -7,6 +7,8 @@ import screen_io { ScreenIo }
 import terminal
 import extra/term_ui as ui
 import ./app { App }
+import ./keyboard { Keyboard }
+import ./link { Link }
 import ./view
 
 // Cross a sulfur crater where daylight hides the flames, and darkness hides the ground.
@@ -19,24 +21,11 @@ Options is cli.Cli { seed as "--seed N" }
 // How long the program has to finish after a signal such as SIGTERM.
 const time_to_stop = 5s
 
-// term_ui runs its timers even while a frame waits for a stalled terminal. This makes them wait
-// too, since the view counts on them to say that a warning has been shown.
-type BlockingScreen {}
-
-BlockingScreen is ScreenIo {
-  forward size, palette, is_full_screen, hold, release, write, read, wait_for_resize, suspend
-
-  fn draw(self, text: Str) -> ScreenIo.draw {
-    ScreenIo.write(text)
-    :done
-  }
-}
-
 // Takes over the terminal, runs the view until it ends, and then puts the terminal back.
 fn run_on_screen(edit app: App) -> ui.Ending {
   palette = terminal.palette(:output)
   (ending, received) = terminal.full_screen(time_to_stop, screen => with ScreenIo = screen.io() {
-    with ScreenIo = BlockingScreen {} {
+    with link.Keys = Keyboard(), ScreenIo = Link {} {
       ui.run(
         edit app,
         ui.Options { uses_mouse: false },

@@ -450,3 +450,23 @@ test "however its bytes are spread out, a key's sequence does just what it does 
   expect screen_after(0, pieces, gap: each(30ms, 80ms, 3s)) == whole
   expect whole.contains("130 turns left")
 }
+
+test "Escape alone is still a key within a tenth of a second, and Alt and a letter is still none" {
+  run_as_written()
+  (keys, is_closed) = each(("\x1b", true), ("\x1b\x1b", true), ("\x1bd", false))
+  Stdin.after(1s, "\r?")
+  Stdin.after(2s, keys)
+  Signals.after(2.1s, :term)
+  _ = main()
+  expect last_screen().contains("140 turns left") == is_closed
+}
+
+test "the front of a sequence that never ends doesn't swallow Space or Ctrl-C" {
+  front = each("\x1b", "\x1b[", "\x1bO", "\x1b[1;")
+  expect screen_after(0, [front, " ", "d", front]).contains("138 turns left")
+}
+
+test "a paste is never played, even if its markers arrive in pieces" {
+  pieces: List<Text> = ["\x1b", "[20", "0~dd\x1b", "d\x1b[", "201~", "d"]
+  expect screen_after(0, pieces, gap: each(10ms, 200ms, 3s)).contains("139 turns left")
+}
