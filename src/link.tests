@@ -1,4 +1,5 @@
 // These tests run the real main on a terminal that answers, or is slow. Time is simulated.
+import random
 import server/scenarios
 import ./main
 import ./xterm { Xterm }
@@ -35,5 +36,25 @@ test "after a look at the warning she needs no Enter, whether or not it answers"
     terminal.press("d", each(100ms, 500ms))
     terminal.press("s")
     expect terminal.screen().contains("burns you!") and terminal.screen().contains("134 turns left")
+  })
+}
+
+test "however slow it is, no key burns her that came before it had the warning" with scenarios {
+  var rng = random.new(each(0..12))
+  scenarios.run(main.main, autostart: false, () => {
+    var terminal = near_a_flame(Xterm(0))
+    terminal.lag = Duration.from_ms(rng.below(3000))
+
+    // She steps into the heat, changes the screen as she likes, and goes on toward the flame.
+    detour = ["", "p", "?z", "2z", "qz", "\x0c"][rng.below(6)]
+    for key in "d{detour}{"s\r".repeat(10)}".chars {
+      if terminal.screens.any(screen => screen.contains("HEAT on")) { break }
+      terminal.is_stalled = rng.below(3) == 0
+      terminal.press("{key}", Duration.from_ms(10 + rng.below(300)))
+    }
+
+    terminal.is_stalled = false
+    terminal.run_for(4s)
+    expect terminal.screen().contains("♥♥♥") and terminal.screen().contains("135 turns left")
   })
 }

@@ -8,6 +8,7 @@ const tick = 10ms
 pub data Xterm {
   program: HostProcess,
   pane: tui.Pane = tui.Pane.new(80, 24, 0),
+  screens: List<Text> = [],  // all that it has shown
   answers: Bool = true,
   is_stalled: Bool = false,
   lag: Duration = 0s,  // how long the output takes to reach it
@@ -46,6 +47,7 @@ fn Xterm.take_output(edit self) {
 
   while not @is_stalled and @in_flight.first() is some((due, bytes)) and due <= Clock.monotonic() {
     answer = @pane.push(bytes)
+    @screens.push(@screen())
     if @answers { @to_send.extend(answer) }
     _ = @in_flight.pop_front()
   }
