@@ -10,7 +10,7 @@
 3. What I remember of a cell stays just as I saw it until I see it again, and the cell shows exactly how many turns ago that was.
 4. Daylight never shows me where the flames are now, and darkness never shows me the ground as it is now. But a lit cell's arrow stays true even where it points into the dark, so at dawn and dusk it can hint at new crust there.
 5. Every crater that I'm given can be crossed in time, with all the instruments and without an injury.
-6. However fast I type, I'm never burned unless that turn's heat warning was drawn first.
+6. However fast I type, I'm never burned unless that turn's heat warning was drawn first. On a terminal that answers, however slow, I'm never burned by a key that I pressed before it had that warning.
 7. A held key never makes me fall on a dam that's on my map, or twice running.
 8. Whether she stops depends on nothing that I couldn't see, remember or feel.
 9. The pencil knows only what I've seen and felt. Two games that looked and felt the same have the same marks.
@@ -39,6 +39,7 @@
 - Where the same step or wait again might burn her, she flinches, so that holding a key can't carry her past a warning. Nothing tells a held key from a new press, so that goes for every repeat, however late. Enter then plays it, if it's the next key. It's a repeat even after a press that only closed the briefing or a question or came back from looking ahead, or that came while the window was too small.
 - A repeated step onto a dark cell where her map has a dam, even under a flame or a letter, stops in the same way, with "You stop short of a dam." If the heat threatens too, its line shows instead. A first press, a lit dam and a dam that she hasn't seen don't stop her.
 - A repeat of the step on which she has just fallen stops in the same way, whatever lies ahead, with "You stop after your fall." If the heat or a dam on her map stops her too, that line shows instead. She has just fallen until another turn passes, so a blocked step doesn't end that.
+- A turn counts as shown a twentieth of a second after the terminal has confirmed that it got that turn's map, or after the map is sent if the terminal has never answered. Its first answer takes back a turn that the pause alone had counted. If an answer is lost, the next change to the screen asks again.
 - Until a turn's map has been shown, she flinches from any step or wait that the heat threatens, and Enter leaves her flinching. So an Enter that comes too soon, and is held, takes that one step once the warning is up. Time under either page of the briefing or in a small window doesn't count as showing, but looking ahead does, since the heat line stays. What the heat doesn't threaten can be typed ahead.
 - A game in progress takes q and then y to give up, in a window of any size, and r and n do nothing during it. Another q leaves the question up, and any other plain key takes it back. Ctrl-C doesn't ask.
 - After n or r, more presses of either are dropped until the new crater has been shown. Other keys that pile up are played.

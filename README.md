@@ -8,7 +8,10 @@ A turn-based game for the terminal. Fetch five instruments from a sulfur crater,
 
 It needs a UTF-8 terminal of at least 80 by 24, and looks best with 256 colors or more. Arrows, WASD or HJKL walk, Space waits, t waits for dawn or dusk, p shows your pencil marks, 1 to 9 look ahead, ? shows the rules (and ? again the pencil's), and q quits. Caps Lock makes no difference. An arrow that arrives in pieces, as it can over a slow connection, still walks its own way. For that, a letter straight after Escape and `[` or `O` never counts as a letter key, however late it comes. After a game, r plays the same crater again, and n a new one.
 
-Sulfur creeps one cell along the arrows every second turn, so by day you have to work out where last night's flames have got to: half their age in arrows, rounded up when the top row says "creep in 2", and down at "creep in 1". It hardens into dams, which turn later flows aside and trip you in the dark. Heat warns you of a flame one step away, but doesn't say on which side. If you repeat a key where that might burn you, or trip you on a dam that's on your map, or repeat the step on which you've just fallen, you stop short, and Enter takes the step anyway. Where the heat threatens, you also flinch at any key, even Enter, that comes before the turn's warning has been drawn. A terminal doesn't say what it has drawn, so a pause of a twentieth of a second after the frame is sent stands in for that. Three injuries end the trip.
+Sulfur creeps one cell along the arrows every second turn, so by day you have to work out where last night's flames have got to: half their age in arrows, rounded up when the top row says "creep in 2", and down at "creep in 1". It hardens into dams, which turn later flows aside and trip you in the dark. Heat warns you of a flame one step away, but doesn't say on which side. If you repeat a key where that might burn you, or trip you on a dam that's on your map, or repeat the step on which you've just fallen, you stop short, and Enter takes the step anyway. Where the heat threatens, you also flinch at any key, even Enter, that comes before the turn's warning has been drawn. Three injuries end the trip.
+
+## Slow terminals
+The game asks the terminal to confirm that it got each turn's screen, as xterm and most others will. The warning counts as drawn a twentieth of a second after that, however slow the terminal or the connection. **On a terminal that has never answered, there's only that pause,** from when the screen is sent. So if such a terminal is slow or has stalled, a key can burn you before the warning appears. The first request goes out ahead of the briefing.
 
 ## Waiting for dawn or dusk
 t waits till the light changes where you stand, which is the number of turns that the top row gives. They pass at once, each as an ordinary wait, and the advice line then says how many there were. Heat at your sides doesn't disturb you, but **t stops early at heat underfoot**, so that you see the warning before a flame reaches you. If that warning is already up, t's first turn burns you just when Space would, and otherwise no turn passes.
@@ -34,7 +37,7 @@ These rules are proved of the game's state. Two jobs around them are only tested
 - **The colors have one meaning.** Rock, flames and pencil marks are dark on pale by day and pale on dark by night, so a remembered flame never has a live one's colors. Of those, only a flame is on blue or violet, and only a dam is on full yellow. A terminal with only 16 colors merges some of them.
 
 ### The keys
-- **No key burns you until the turn counts as shown,** not even Enter. A timer counts a turn as shown a twentieth of a second after its screen is sent, and no key can hurry that. The timer is only tested, and **it can't tell that you really saw the warning.** Over a slow connection, or on a slow or stalled terminal with 16 colors or none, a key can burn you before the warning appears.
+- **No key burns you until the turn counts as shown,** not even Enter. No key can make a turn count as shown. Waiting for the terminal's answer and then for the pause is only tested, and **neither can tell that you really looked at the warning.**
 - **A repeated key never burns you, or trips you on a dam that's on your map.** If you repeat a step or a wait, however late, you stop short of that harm. Enter goes on anyway, but only if no other key came between. A repeat can still trip you on a dam that you haven't seen. It's proved for presses in a row, or with only p or digits between them. That it's still a repeat after Enter or another key is only tested.
 - **A held key never makes you fall twice running.** Once a step has made you fall, even one that took Enter, repeating it changes nothing in the game. That's proved for presses in a row.
 - **Stopping gives nothing away.** While a game is on, a step or a wait is stopped in just three cases: the heat threatens it, and it's a repeat or the turn doesn't yet count as shown; it's a repeat onto a dark dam that you remember; or it's a repeat of the step on which you fell in your latest turn.
@@ -57,6 +60,7 @@ Every crater can be crossed in time, with all the instruments and no injury. Bef
 - That the screen tells the truth. Thirty games are played by keys, and at every turn the player's own screen is compared with a separate model: the symbol, age and color of each cell of rock, the underline over a covered dam, the heat warning by day and by night, where a repeat stops, the clock, the next creep, the advice's count of arrows, the instruments, the hearts and the ending.
 - That the pencil is drawn truly. At every fifth turn of those games, and at the end, each cell with the pencil on and in a look ahead is compared with a separate model of the marks. Twelve more games compare the marks at every turn, and follow each blob to check that only strays go unmarked.
 - That the screen after a t is true. At every tenth turn of the thirty games, and whenever there's heat underfoot, t is pressed in a copy of the game, and the map, the top row and the advice line are compared with the model.
+- That on a terminal that answers, no lag or stall lets a key burn you before the terminal has the warning.
 - That the map can be read with 256 colors, 16 or none, and that no mark has a flame's colors in them.
 - How dawn and dusk sweep across the crater, and that the top row counts down to just those that come while the game is on.
 - That a seed leads to a crater, always the same one, and that its route is a shortest one.

@@ -1,5 +1,7 @@
-// Holds back the front of an escape sequence until its end arrives, however late. term_ui gives up
-// after 50 ms, and would take the rest for typing, so that Up would end in a capital A.
+// Sorts what the terminal sends into keys and answers. It holds back the front of an escape
+// sequence until its end arrives, however late. term_ui gives up after 50 ms, and would take the
+// rest for typing, so that Up would end in a capital A.
+import extra/tui { Event }
 
 const escape: u8 = 0x1b
 
@@ -9,58 +11,81 @@ const time_for_alt = 50ms
 // The Escape key in kitty's protocol, which term_ui can't take for the front of anything.
 const escape_key = "\x1b[27u"
 
-pub type Keyboard {
-  front: List<u8> = [],  // Escape, perhaps with [ or O, and then digits and semicolons
-  last_arrival: MonotonicTime? = none,
-  has_escaped: Bool = false,  // whether the Escape in `front` has been passed on as a key
+// Escape, perhaps with [ or O, and then digits and semicolons.
+data Front {
+  bytes: List<u8>,
+  arrival: MonotonicTime,     // of its latest byte
+  has_escaped: Bool = false,  // whether its Escape has been passed on as a key
 }
+
+pub type Keyboard {
+  front: Front? = none,
+  interrupted: Front? = none,  // the one before, since an answer can land in the middle of a key
+}
+
+// `keys` is for term_ui to read.
+pub data Input { keys: List<u8> = [], answers: List<Event> = [] }
 
 pub fn Keyboard.new() -> Keyboard { Keyboard {} }
 
-// Takes what the terminal has sent, and returns the bytes that can be passed on.
-pub fn Keyboard.push(edit self, bytes: [u8], now: MonotonicTime) -> List<u8> {
-  var keys = List<u8>()
+pub fn Keyboard.push(edit self, bytes: [u8], now: MonotonicTime) -> Input {
+  var input = Input {}
   for byte in bytes {
-    is_late = @last_arrival is some(time) and now - time >= time_for_alt
-    @last_arrival = now
-    if @is_continued_by(byte) {
-      @front.push(byte)
-    } else if @front.size > 1 and byte is '@'..='~' {
-      keys += @take_front() + [byte]
+    before = @front.take()
+    if before is some(front) and front.is_continued_by(byte) {
+      @front = Front { ..front, bytes: front.bytes + [byte], arrival: now }
+    } else if before is some(front) and front.bytes.size > 1 and byte is '@'..='~' {
+      sequence = front.bytes + [byte]
+      if answer_in(sequence) is some(answer) {
+        input.answers.push(answer)
+        @front = @interrupted.take()
+      } else {
+        input.keys += sequence
+      }
     } else {
-      // A late byte is a key of its own. A prompt one makes Alt, or some other kind of sequence.
-      if is_late { keys += @take_escape() }
-      front = @take_front()
-      if not is_late { keys += front }
-      if byte == escape { @front.push(byte) } else { keys.push(byte) }
+      if before is some(front) { input.keys += front.keys_ahead_of(now) }
+      @interrupted = before.map(front => Front { ..front, has_escaped: true })
+      if byte == escape {
+        @front = Front { bytes: [byte], arrival: now }
+      } else {
+        input.keys.push(byte)
+      }
     }
   }
 
-  keys
+  input
 }
 
-fn Keyboard.is_continued_by(self, byte: u8) -> Bool {
-  match @front.size {
-    0 => false
-    1 => byte is '[' | 'O'
-    else => byte is '0'..='9' | ';'
-  }
+fn Front.is_continued_by(self, byte: u8) -> Bool {
+  if @bytes.size == 1 { byte is '[' | 'O' } else { byte is '0'..='9' | ';' }
 }
 
-fn Keyboard.take_front(edit self) -> List<u8> {
-  @has_escaped = false
-  replace(edit @front, [])
+fn Front.may_be_escape(self) -> Bool { @bytes.size == 1 and not @has_escaped }
+
+// What to pass on ahead of a byte that doesn't go on with this. A prompt one makes Alt, or some
+// other kind of sequence, and a late one is a key of its own.
+fn Front.keys_ahead_of(self, now: MonotonicTime) -> [u8] {
+  if now - @arrival < time_for_alt { return @bytes }
+  if @may_be_escape() { escape_key.bytes } else { [] }
+}
+
+fn answer_in(sequence: [u8]) -> Event? {
+  var parser = tui.InputParser.new(sequence.size)
+  parser.push(sequence)
+  event = try parser.next()
+  if event is :answer(_, _) { event } else { none }
 }
 
 // When to call `take_escape` if nothing more arrives, or none if no Escape is waiting.
 pub fn Keyboard.escape_time(self) -> MonotonicTime? {
-  if @front.size != 1 or @has_escaped { return none }
-  (try @last_arrival) + time_for_alt
+  front = try @front
+  if front.may_be_escape() { front.arrival + time_for_alt } else { none }
 }
 
 // Passes on a waiting Escape as a key. It may still turn out to begin a sequence.
 pub fn Keyboard.take_escape(edit self) -> List<u8> {
-  if @escape_time() is none { return [] }
-  @has_escaped = true
+  edit front = @front else return []
+  if not front.may_be_escape() { return [] }
+  front.has_escaped = true
   copy escape_key.bytes
 }

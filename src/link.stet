@@ -1,11 +1,86 @@
-// What passes between term_ui and the terminal.
+// What passes between term_ui and the terminal. To learn that the terminal has got a frame, this
+// asks it where its cursor is.
 import screen_io { ScreenIo }
 import tasks
+import extra/tui { Event, Receipt }
 import ./keyboard { Keyboard }
+import ./view { Delivery, Receipts }
 
-pub shared port Keys = Keyboard { push, escape_time, take_escape }
+// An answer is lost if the shell reads it, and wrong if the window shrank first. A reminder makes
+// up for that, but the view doesn't have to wait for one.
+pub type Purpose = first_time | reminder
+
+data Request { receipt: Receipt, purpose: Purpose }
+
+// What has been asked of the terminal, and what has come back.
+pub type Exchange {
+  keyboard: Keyboard = Keyboard(),
+  display: tui.Display = tui.Display.new(tui.Modes {}),  // only for making receipts
+  unanswered: List<Request> = [],
+  last_answer: Event? = none,
+  has_answered: Bool = false,
+}
+
+pub shared port Line = Exchange { request, receive, delivery, is_owed, escape_time, take_escape }
+
+pub fn Exchange.new() -> Exchange { Exchange {} }
+
+// Returns what to write, to have the terminal confirm all that was written before it.
+pub fn Exchange.request(edit self, purpose: Purpose, columns: Int, rows: Int) -> Text {
+  size = (min(columns, view.screen_columns), min(rows, view.screen_rows))
+  _ = @display.draw(tui.Frame.new(size))
+  receipt = @display.request_receipt() else return ""
+  @unanswered.push(Request { receipt, purpose })
+  receipt.request
+}
+
+// Takes what the terminal has sent, and returns the keys in it.
+pub fn Exchange.receive(edit self, bytes: [u8], now: MonotonicTime) -> List<u8> {
+  input = @keyboard.push(bytes, now)
+  for answer in input.answers {
+    previous = replace(edit @last_answer, answer) else continue
+    at = @unanswered.find_where(request => request.is_met_by(previous, answer)) else continue
+
+    // Answers come in order, so none is still to come for an earlier request.
+    @unanswered.remove_range(0, at + 1)
+    @has_answered = true
+  }
+
+  input.keys
+}
+
+// A receipt takes two answers in a row.
+fn Request.is_met_by(self, first: Event, second: Event) -> Bool {
+  var receipt = @receipt
+  receipt.handle_event(first)
+  receipt.handle_event(second)
+  receipt.is_confirmed()
+}
+
+pub fn Exchange.delivery(self) -> Delivery {
+  if not @has_answered { return :never_answered }
+  if @unanswered.any(request => request.purpose == :first_time) { :waiting } else { :confirmed }
+}
+
+// Whether an answer is sure to come.
+pub fn Exchange.is_owed(self) -> Bool { @has_answered and not @unanswered.is_empty() }
+
+pub fn Exchange.escape_time(self) -> MonotonicTime? { @keyboard.escape_time() }
+
+pub fn Exchange.take_escape(edit self) -> List<u8> { @keyboard.take_escape() }
+
+pub fn ask(purpose: Purpose) {
+  (columns, rows) = ScreenIo.size()
+  ScreenIo.write(Line.request(purpose, columns, rows))
+}
 
 pub data Link {}
+
+pub Link is Receipts {
+  fn ask(self) { ask(:first_time) }
+
+  fn delivery(self) -> Delivery { Line.delivery() }
+}
 
 pub Link is ScreenIo {
   forward size, palette, is_full_screen, hold, release, write, wait_for_resize, suspend
@@ -14,14 +89,15 @@ pub Link is ScreenIo {
   // too, since the view counts on them to say that a warning has been shown.
   fn draw(self, text: Str) -> ScreenIo.draw {
     ScreenIo.write(text)
+    if not text.is_empty() and Line.is_owed() { ask(:reminder) }
     :done
   }
 
   fn read(self, max_bytes: Size) -> ScreenIo.read {
-    limit = if Keys.escape_time() is some(time) { time - Clock.monotonic() } else { forever }
+    limit = if Line.escape_time() is some(time) { time - Clock.monotonic() } else { forever }
     match tasks.limit_waits(limit, () => ScreenIo.read(max_bytes)) {
-      :bytes(bytes) => :bytes(Keys.push(bytes, Clock.monotonic()))
-      :timed_out | :canceled if not tasks.is_canceled() => :bytes(Keys.take_escape())
+      :bytes(bytes) => :bytes(Line.receive(bytes, Clock.monotonic()))
+      :timed_out | :canceled if not tasks.is_canceled() => :bytes(Line.take_escape())
       other => other
     }
   }

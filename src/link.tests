@@ -58,3 +58,46 @@ test "however slow it is, no key burns her that came before it had the warning" 
     expect terminal.screen().contains("♥♥♥") and terminal.screen().contains("135 turns left")
   })
 }
+
+test "if an answer is lost, it asks again, and Enter then goes on" with scenarios {
+  scenarios.run(main.main, autostart: false, () => {
+    var terminal = near_a_flame(Xterm(0))
+    terminal.answers = false
+    terminal.press("d")
+    terminal.answers = true
+    terminal.press("s")
+    expect terminal.screen().contains("You flinch")
+    terminal.press("\r")
+    expect terminal.screen().contains("burns you!")
+  })
+}
+
+test "a turn that was drawn before the first answer has to be confirmed too" with scenarios {
+  scenarios.run(main.main, autostart: false, () => {
+    var terminal = Xterm { ..Xterm(0), lag: 3s }
+    terminal.press("\rdsssd", 300ms)
+    terminal.run_for(1.4s)
+    expect terminal.screen().contains("140 turns left")
+    terminal.press("s", 4s)
+    expect terminal.screen().contains("You flinch") and terminal.screen().contains("♥♥♥")
+  })
+}
+
+test "a key that changes the screen doesn't put off a turn that's on its way" with scenarios {
+  scenarios.run(main.main, autostart: false, () => {
+    var terminal = near_a_flame(Xterm(0))
+    terminal.lag = 1s
+    terminal.press("dp", 600ms)
+    terminal.press("s", 2s)
+    expect terminal.screen().contains("burns you!")
+  })
+}
+
+test "an answer to no request doesn't make a silent terminal one that answers" with scenarios {
+  scenarios.run(main.main, autostart: false, () => {
+    var terminal = near_a_flame(Xterm { ..Xterm(0), answers: false })
+    terminal.press("\x1b[24;80R\x1b[12;34R", 10ms)
+    terminal.press("ds")
+    expect terminal.screen().contains("burns you!")
+  })
+}

@@ -7,8 +7,7 @@ import screen_io { ScreenIo }
 import terminal
 import extra/term_ui as ui
 import ./app { App }
-import ./keyboard { Keyboard }
-import ./link { Link }
+import ./link { Exchange, Link }
 import ./view
 
 // Cross a sulfur crater where daylight hides the flames, and darkness hides the ground.
@@ -25,7 +24,9 @@ const time_to_stop = 5s
 fn run_on_screen(edit app: App) -> ui.Ending {
   palette = terminal.palette(:output)
   (ending, received) = terminal.full_screen(time_to_stop, screen => with ScreenIo = screen.io() {
-    with link.Keys = Keyboard(), ScreenIo = Link {} {
+    with link.Line = Exchange(), view.Receipts = Link {}, ScreenIo = Link {} {
+      // This goes first, so that its answer is ahead of any key that she presses at the briefing.
+      link.ask(:first_time)
       ui.run(
         edit app,
         ui.Options { uses_mouse: false },

@@ -9,11 +9,20 @@ import ./game { Action }
 import ./grid
 import ./status
 
-const screen_columns = 80
-const screen_rows = 24
+pub const screen_columns = 80
+pub const screen_rows = 24
 
-// A terminal doesn't say what it has drawn, so a frame counts as shown this long after it's sent.
+// A frame counts as shown this long after the terminal has confirmed it, or after it's sent if the
+// terminal has never answered.
 const time_to_show = 50ms
+
+// Whether the terminal has got all that was drawn before it was last asked.
+pub type Delivery = never_answered | waiting | confirmed
+
+pub port Receipts {
+  ask()
+  delivery() -> Delivery
+}
 
 const quit_question = "Give up this game? Press y to quit, or Space to go on."
 
@@ -37,6 +46,9 @@ fn without_caps(key: Key) -> Key {
 
 // This runs again after every key, so it changes the state only in `press` and at timers.
 pub fn show(edit app: App, palette: ColorSupport = :true_color) {
+  // A slow terminal's first answer shows that the pause alone wasn't enough.
+  if ui.has_changed("answers", "{Receipts.delivery() != :never_answered}") { app.shown_time = none }
+
   ui.with_size((columns, rows) => {
     // She mustn't walk while the warning of heat is off the screen.
     fits = columns >= screen_columns and rows >= screen_rows
@@ -64,8 +76,14 @@ pub fn show(edit app: App, palette: ColorSupport = :true_color) {
 fn note_when_shown(edit app: App) {
   time = app.game.memory.time
   turn = "{time} of game {app.restarts}"
-  if ui.after("sent {turn}", 1ms) { app.sent_time = time }
-  if app.sent_time == time and ui.after("shown {turn}", time_to_show) { app.shown_time = time }
+  if ui.after("sent {turn}", 1ms) {
+    app.sent_time = time
+    Receipts.ask()
+  }
+
+  delivery = Receipts.delivery()
+  if app.sent_time != time or delivery == :waiting { return }
+  if ui.after("shown {turn}, {delivery}", time_to_show) { app.shown_time = time }
 }
 
 fn press(edit app: App, key: Key, fits: Bool) {

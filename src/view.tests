@@ -4,6 +4,9 @@ import ./crater { Vent }
 import ./game { Expedition, Game, Station }
 import ./route
 import ./sketches { at, sketch, spurt }
+import ./xterm { Silence }
+
+with Receipts = Silence {}
 
 type Player { app: App, session: ui.Session }
 

@@ -1,7 +1,8 @@
 // A terminal for tests, which shows the program's output and answers its requests as xterm does.
-import server/scenarios { HostProcess, start_command }
 import tasks
 import extra/tui
+import server/scenarios { HostProcess, start_command }
+import ./view { Delivery, Receipts }
 
 const tick = 10ms
 
@@ -11,7 +12,7 @@ pub data Xterm {
   screens: List<Text> = [],  // all that it has shown
   answers: Bool = true,
   is_stalled: Bool = false,
-  lag: Duration = 0s,  // how long the output takes to reach it
+  lag: Duration = 0s,        // how long the output takes to reach it
   byte_time: Duration = 0s,  // how long each byte of its answers and keys takes to get back
   in_flight: Deque<(MonotonicTime, List<u8>)> = Deque(),
   taken: Size = 0,
@@ -59,4 +60,13 @@ pub fn Xterm.press(edit self, keys: Str, pause: Duration = 500ms) {
     @to_send.extend("{key}")
     @run_for(pause)
   }
+}
+
+// For a ui.Session, which stands for a terminal that never answers.
+pub data Silence {}
+
+pub Silence is Receipts {
+  fn ask(self) {}
+
+  fn delivery(self) -> Delivery { :never_answered }
 }
