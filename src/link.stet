@@ -6,6 +6,9 @@ import extra/tui { Event, Receipt }
 import ./keyboard { Keyboard }
 import ./view { Delivery, Receipts }
 
+// How much longer an Escape waits if it's the very first thing that the terminal sends.
+const time_for_first_escape = 200ms
+
 // An answer is lost if the shell reads it, and wrong if the window shrank first. A reminder makes
 // up for that, but the view doesn't have to wait for one.
 pub type Purpose = first_time | reminder
@@ -19,6 +22,7 @@ pub type Exchange {
   unanswered: List<Request> = [],
   last_answer: Event? = none,
   has_answered: Bool = false,
+  has_sent_keys: Bool = false,
 }
 
 pub shared port Line = Exchange { request, receive, delivery, is_owed, escape_time, take_escape }
@@ -46,6 +50,7 @@ pub fn Exchange.receive(edit self, bytes: [u8], now: MonotonicTime) -> List<u8> 
     @has_answered = true
   }
 
+  if not input.keys.is_empty() { @has_sent_keys = true }
   input.keys
 }
 
@@ -65,7 +70,12 @@ pub fn Exchange.delivery(self) -> Delivery {
 // Whether an answer is sure to come.
 pub fn Exchange.is_owed(self) -> Bool { @has_answered and not @unanswered.is_empty() }
 
-pub fn Exchange.escape_time(self) -> MonotonicTime? { @keyboard.escape_time() }
+// An Escape may begin an answer, so while one is owed, only the next byte can show that it's a key.
+pub fn Exchange.escape_time(self) -> MonotonicTime? {
+  if @is_owed() { return none }
+  time = try @keyboard.escape_time()
+  if @has_answered or @has_sent_keys { time } else { time + time_for_first_escape }
+}
 
 pub fn Exchange.take_escape(edit self) -> List<u8> { @keyboard.take_escape() }
 

@@ -101,3 +101,41 @@ test "an answer to no request doesn't make a silent terminal one that answers" w
     expect terminal.screen().contains("burns you!")
   })
 }
+
+test "an answer that arrives a byte at a time is never a key" with scenarios {
+  scenarios.run(main.main, autostart: false, () => {
+    // Escape would close the briefing or end a flinch, a digit look ahead, and R restart.
+    var terminal = Xterm { ..Xterm(0), byte_time: each(30ms, 80ms, 200ms) }
+    terminal.run_for(5s)
+    expect terminal.screen().contains("Press any key")
+    terminal.press("\rdsssds", 0s)
+    terminal.run_for(30s)
+    expect terminal.screen().contains("You flinch") and terminal.screen().contains("135 turns left")
+    expect not terminal.screens.any(screen => screen.contains("Looking"))
+  })
+}
+
+test "an answer in the middle of an arrow, or after Escape, changes neither" with scenarios {
+  scenarios.run(main.main, autostart: false, () => {
+    (front, rest, row) = each(("\x1b", "[A", 8), ("\x1b[", "A", 8), ("\x1b", "s", 10))
+    var terminal = Xterm { ..Xterm(0), lag: 200ms }
+    terminal.press("\r", 1s)
+    terminal.press("d", 100ms)
+    terminal.press(front, 0s)
+    terminal.run_for(500ms)
+    terminal.press(rest, 0s)
+    terminal.run_for(500ms)
+    expect terminal.screen().lines()[1 + row].char_list()[4] == '@'
+  })
+}
+
+test "Escape works on a terminal that answers, even while an answer is late" with scenarios {
+  scenarios.run(main.main, autostart: false, () => {
+    var terminal = near_a_flame(Xterm(0))
+    terminal.lag = each(0s, 1s)
+    terminal.press("dq\x1b", 100ms)
+    terminal.run_for(2 * terminal.lag)
+    expect terminal.screens.any(screen => screen.contains("Give up this game?"))
+    expect terminal.screen().contains("q quits")
+  })
+}
