@@ -41,6 +41,7 @@
 - A repeat of the step on which she has just fallen stops in the same way, whatever lies ahead, with "You stop after your fall." If the heat or a dam on her map stops her too, that line shows instead. She has just fallen until another turn passes, so a blocked step doesn't end that.
 - A turn counts as shown a twentieth of a second after the terminal has confirmed that it got that turn's map, or after the map is sent if the terminal has never answered. Its first answer takes back a turn that the pause alone had counted. If an answer is lost, the next change to the screen asks again.
 - An answer never counts as a key, even in pieces. So while one is owed, Escape waits for the next byte. If Escape is the very first thing that the terminal sends, it waits a quarter of a second.
+- Keys that are typed while a quit waits for the terminal's last answers are dropped, except for Ctrl-C.
 - Until a turn's map has been shown, she flinches from any step or wait that the heat threatens, and Enter leaves her flinching. So an Enter that comes too soon, and is held, takes that one step once the warning is up. Time under either page of the briefing or in a small window doesn't count as showing, but looking ahead does, since the heat line stays. What the heat doesn't threaten can be typed ahead.
 - A game in progress takes q and then y to give up, in a window of any size, and r and n do nothing during it. Another q leaves the question up, and any other plain key takes it back. Ctrl-C doesn't ask.
 - After n or r, more presses of either are dropped until the new crater has been shown. Other keys that pile up are played.

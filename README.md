@@ -13,6 +13,8 @@ Sulfur creeps one cell along the arrows every second turn, so by day you have to
 ## Slow terminals
 The game asks the terminal to confirm that it got each turn's screen, as xterm and most others will. The warning counts as drawn a twentieth of a second after that, however slow the terminal or the connection. **On a terminal that has never answered, there's only that pause,** from when the screen is sent. So if such a terminal is slow or has stalled, a key can burn you before the warning appears. The first request goes out ahead of the briefing.
 
+An answer never counts as a key. So that none reaches your shell, a quit waits for those that are still to come, for as long as it takes, or until Ctrl-C. Ctrl-C and Ctrl-Z wait for them too, but for a second and a half at most. A terminal that has never answered is waited for only in the program's first second and a half.
+
 ## Waiting for dawn or dusk
 t waits till the light changes where you stand, which is the number of turns that the top row gives. They pass at once, each as an ordinary wait, and the advice line then says how many there were. Heat at your sides doesn't disturb you, but **t stops early at heat underfoot**, so that you see the warning before a flame reaches you. If that warning is already up, t's first turn burns you just when Space would, and otherwise no turn passes.
 
@@ -60,7 +62,7 @@ Every crater can be crossed in time, with all the instruments and no injury. Bef
 - That the screen tells the truth. Thirty games are played by keys, and at every turn the player's own screen is compared with a separate model: the symbol, age and color of each cell of rock, the underline over a covered dam, the heat warning by day and by night, where a repeat stops, the clock, the next creep, the advice's count of arrows, the instruments, the hearts and the ending.
 - That the pencil is drawn truly. At every fifth turn of those games, and at the end, each cell with the pencil on and in a look ahead is compared with a separate model of the marks. Twelve more games compare the marks at every turn, and follow each blob to check that only strays go unmarked.
 - That the screen after a t is true. At every tenth turn of the thirty games, and whenever there's heat underfoot, t is pressed in a copy of the game, and the map, the top row and the advice line are compared with the model.
-- That on a terminal that answers, no lag or stall lets a key burn you before the terminal has the warning.
+- That on a terminal that answers, no lag or stall lets a key burn you before the terminal has the warning, and that its answers never count as keys or reach the shell after a quit.
 - That the map can be read with 256 colors, 16 or none, and that no mark has a flame's colors in them.
 - How dawn and dusk sweep across the crater, and that the top row counts down to just those that come while the game is on.
 - That a seed leads to a crater, always the same one, and that its route is a shortest one.

@@ -1,5 +1,5 @@
 // What passes between term_ui and the terminal. To learn that the terminal has got a frame, this
-// asks it where its cursor is.
+// asks it where its cursor is, and keeps the answers from term_ui and from the shell.
 import screen_io { ScreenIo }
 import tasks
 import extra/tui { Event, Receipt }
@@ -8,6 +8,11 @@ import ./view { Delivery, Receipts }
 
 // How much longer an Escape waits if it's the very first thing that the terminal sends.
 const time_for_first_escape = 200ms
+
+// How long to wait for an answer that may never come, before the shell gets the terminal back.
+const patience = 1.5s
+
+const ctrl_c: u8 = 3
 
 // An answer is lost if the shell reads it, and wrong if the window shrank first. A reminder makes
 // up for that, but the view doesn't have to wait for one.
@@ -84,6 +89,42 @@ pub fn ask(purpose: Purpose) {
   ScreenIo.write(Line.request(purpose, columns, rows))
 }
 
+fn remind() {
+  if Line.is_owed() { ask(:reminder) }
+}
+
+// Takes every answer that's still to come, so that none reaches the shell. A terminal that has
+// never answered may just be slow, so it gets a moment from when it was first asked.
+pub fn take_all_answers(first_asked: MonotonicTime) {
+  tasks.limit_waits(first_asked + patience - Clock.monotonic(), () => {
+    drop_input_while(() => Line.delivery() == :never_answered)
+  })
+
+  take_owed_answers()
+}
+
+// For Ctrl-C and Ctrl-Z, which have to work even if the terminal has stopped answering.
+pub fn take_prompt_answers() { tasks.limit_waits(patience, () => take_owed_answers()) }
+
+fn take_owed_answers() {
+  remind()
+  drop_input_while(() => Line.is_owed())
+}
+
+// Ctrl-C, a signal or the end of the input stops this too.
+fn drop_input_while(is_waiting: fn() -> Bool) {
+  while is_waiting() {
+    (input, change) = tasks.race(() => ScreenIo.read(4096), () => ScreenIo.wait_for_resize())
+    if input is :bytes(bytes) {
+      if Line.receive(bytes, Clock.monotonic()).has(ctrl_c) { return }
+    } else if change is not :resized {
+      return
+    }
+
+    if change is :resized { remind() }
+  }
+}
+
 pub data Link {}
 
 pub Link is Receipts {
@@ -93,13 +134,13 @@ pub Link is Receipts {
 }
 
 pub Link is ScreenIo {
-  forward size, palette, is_full_screen, hold, release, write, wait_for_resize, suspend
+  forward size, palette, is_full_screen, hold, release, write, wait_for_resize
 
   // term_ui runs its timers even while a frame waits for a stalled terminal. This makes them wait
   // too, since the view counts on them to say that a warning has been shown.
   fn draw(self, text: Str) -> ScreenIo.draw {
     ScreenIo.write(text)
-    if not text.is_empty() and Line.is_owed() { ask(:reminder) }
+    if not text.is_empty() { remind() }
     :done
   }
 
@@ -110,5 +151,10 @@ pub Link is ScreenIo {
       :timed_out | :canceled if not tasks.is_canceled() => :bytes(Line.take_escape())
       other => other
     }
+  }
+
+  fn suspend(self) -> ScreenIo.suspend {
+    take_prompt_answers()
+    ScreenIo.suspend()
   }
 }

@@ -139,3 +139,68 @@ test "Escape works on a terminal that answers, even while an answer is late" wit
     expect terminal.screen().contains("q quits")
   })
 }
+
+// Lets the terminal catch up, and checks that the program took every answer before it ended.
+fn expect_clean_exit(edit terminal: Xterm, code: Int) {
+  terminal.is_stalled = false
+  terminal.run_for(2 * terminal.lag + 3s)
+  expect terminal.program.exit_code() == code and terminal.to_send.is_empty()
+}
+
+test "no answer is left for the shell after a quit, however late it is" with scenarios {
+  scenarios.run(main.main, autostart: false, () => {
+    var terminal = near_a_flame(Xterm(0))
+    (terminal.lag, terminal.is_stalled) = each((0s, false), (1s, false), (8s, false), (0s, true))
+    terminal.press("dqy", each(10ms, 300ms))
+    terminal.run_for(5s)
+    expect_clean_exit(edit terminal, 0)
+  })
+}
+
+test "nor after a quit that's ahead of the first answer, or a Ctrl-C" with scenarios {
+  scenarios.run(main.main, autostart: false, () => {
+    var terminal = Xterm { ..Xterm(0), lag: 1s }
+    (pause, keys, code) = each((100ms, "q", 0), (100ms, "\rq", 0), (2s, "\rd\x03", 130))
+    terminal.run_for(pause)
+    terminal.press(keys, 100ms)
+    expect_clean_exit(edit terminal, code)
+  })
+}
+
+test "a quit doesn't wait for ever for an answer that was lost or wrong" with scenarios {
+  scenarios.run(main.main, autostart: false, () => {
+    var terminal = near_a_flame(Xterm(0))
+    if each(true, false) {
+      terminal.answers = false
+      terminal.press("dq")
+      terminal.answers = true
+      terminal.press("y")
+    } else {
+      terminal.is_stalled = true
+      terminal.press("dqy")
+      terminal.pane.resize(60, 20)
+      terminal.program.resize(60, 20)
+    }
+
+    expect_clean_exit(edit terminal, 0)
+  })
+}
+
+test "Ctrl-C or a signal ends it even if the terminal has stopped answering" with scenarios {
+  scenarios.run(main.main, autostart: false, () => {
+    var terminal = near_a_flame(Xterm(0))
+    terminal.answers = false
+    terminal.press(each("d", "dqy"))
+    if each(true, false) { terminal.press("\x03") } else { terminal.program.signal(:term) }
+    terminal.run_for(1.5s)
+    expect terminal.program.exit_code() is not none
+  })
+}
+
+test "with no answer to wait for, it quits at once" with scenarios {
+  scenarios.run(main.main, autostart: false, () => {
+    var terminal = near_a_flame(Xterm { ..Xterm(0), answers: each(true, false) })
+    terminal.press("qy", 50ms)
+    expect terminal.program.exit_code() == 0
+  })
+}

@@ -27,13 +27,17 @@ fn run_on_screen(edit app: App) -> ui.Ending {
     with link.Line = Exchange(), view.Receipts = Link {}, ScreenIo = Link {} {
       // This goes first, so that its answer is ahead of any key that she presses at the briefing.
       link.ask(:first_time)
-      ui.run(
+      first_asked = Clock.monotonic()
+      outcome = ui.run(
         edit app,
         ui.Options { uses_mouse: false },
         (edit draft, edit provider) => with ui.View = edit provider {
           view.show(edit draft, palette)
         },
       )
+
+      if outcome is :quit { link.take_all_answers(first_asked) } else { link.take_prompt_answers() }
+      outcome
     }
   })
 
