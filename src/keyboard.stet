@@ -65,8 +65,12 @@ fn Front.may_be_escape(self) -> Bool { @bytes.size == 1 and not @has_escaped }
 // What to pass on ahead of a byte that doesn't go on with this. A prompt one makes Alt, or some
 // other kind of sequence, and a late one is a key of its own.
 fn Front.keys_ahead_of(self, now: MonotonicTime) -> [u8] {
-  if now - @arrival < time_for_alt { return @bytes }
-  if @may_be_escape() { escape_key.bytes } else { [] }
+  is_prompt = now - @arrival < time_for_alt
+  if @may_be_escape() {
+    return if is_prompt { @bytes } else { escape_key.bytes }
+  }
+
+  if is_prompt and @bytes.size > 1 { @bytes } else { [] }
 }
 
 fn answer_in(sequence: [u8]) -> Event? {
