@@ -1,8 +1,7 @@
 # Notes
 
 ## Open questions about the spec
-- What should t do when a flame reaches her before the light changes? The ticket has her wait on, but she'd be burned in a turn whose warning was never drawn, against rule 6. So I kept the rule: t stops as soon as there's heat underfoot, and says how many turns passed.
-- Should t burn her if HEAT UNDERFOOT is already on the screen? Rule 6 allows that, and each turn is an ordinary wait, so its first turn burns her just when Space would. Otherwise it says "You wait 0 turns."
+- What if a terminal that has answered stops answering for good? Nothing tells it from one that's slow, and rule 6 holds however slow it is. So she goes on flinching wherever the heat threatens, and a quit waits until Ctrl-C.
 
 ## Rules that must always hold
 1. I'm never burned without having felt heat one step before.
@@ -45,7 +44,7 @@
 - Until a turn's map has been shown, she flinches from any step or wait that the heat threatens, and Enter leaves her flinching. So an Enter that comes too soon, and is held, takes that one step once the warning is up. Time under either page of the briefing or in a small window doesn't count as showing, but looking ahead does, since the heat line stays. What the heat doesn't threaten can be typed ahead.
 - A game in progress takes q and then y to give up, in a window of any size, and r and n do nothing during it. Another q leaves the question up, and any other plain key takes it back. Ctrl-C doesn't ask.
 - After n or r, more presses of either are dropped until the new crater has been shown. Other keys that pile up are played.
-- t waits, all at once, for the turns that the top row gives till dusk or dawn where she stands. Heat at her sides doesn't stop her, but heat underfoot does wherever Space would flinch. t ends a flinch, and never starts one. It counts as Space for what's a repeat, even if no turn passes.
+- t waits, all at once, for the turns that the top row gives till dusk or dawn where she stands. Heat at her sides doesn't stop her, but heat underfoot does wherever Space would flinch. With that warning already shown, its first turn burns her just when Space would. t ends a flinch, and never starts one. It counts as Space for what's a repeat, even if no turn passes.
 - After t, the advice gives way to "You wait 16 turns.", with the number that passed, and any burn. In the fourth night t takes no time, and that line is "There's no time to wait for dawn." Either lasts until her next step or wait, even a blocked step, but not one that she flinches from.
 - t does nothing once the game is over, or straight after another t, even one that only closed the briefing or a question, came back from looking ahead or came while the window was too small. Any other plain key makes it work again. The key help names t while a game is under way.
 - A capital does what its small letter does, and is the same key for a repeat. An arrow with Shift, Alt or Ctrl is ignored.

@@ -16,14 +16,14 @@ The game asks the terminal to confirm that it got each turn's screen, as xterm a
 An answer never counts as a key. So that none reaches your shell, a quit waits for those that are still to come, for as long as it takes, or until Ctrl-C. Ctrl-C and Ctrl-Z wait for them too, but for a second and a half at most. A terminal that has never answered is waited for only in the program's first second and a half.
 
 ## Waiting for dawn or dusk
-t waits till the light changes where you stand, which is the number of turns that the top row gives. They pass at once, each as an ordinary wait, and the advice line then says how many there were. Heat at your sides doesn't disturb you, but **t stops early at heat underfoot**, so that you see the warning before a flame reaches you. If that warning is already up, t's first turn burns you just when Space would, and otherwise no turn passes.
+t waits till the light changes where you stand, which is the number of turns that the top row gives. They pass at once, each as an ordinary wait, and the advice line then says how many there were. Heat at your sides doesn't disturb you, but **t stops early at heat underfoot**, so that you see the warning before a flame reaches you. If that warning is already up, t's first turn burns you just when Space would, and otherwise no turn passes. **t can leave you with no safe move,** though that's rare: it may stop where staying and every step would burn you.
 
 In the fourth night there's no time to wait for dawn, so t takes none. A t straight after another does nothing, so that holding it can't spend the trip. Press any other key between them, such as Enter.
 
 ## The pencil
 She counts the arrows for you, in pencil, and p shows or hides her marks in the lit cells. `!` is a flame that she saw and has tracked since, and `?` is where fresh sulfur may be. Marks creep along the slopes on your map, and every vent gets a `?` at each creep. Darkness puts them right, and cool air rubs out those under and beside you. A digit from 1 to 9 shows every cell's mark as it would be that many turns from now. Neither takes a turn.
 
-The pencil is a guess. Many marks have no flame, since vents rest and marks never harden. **It can miss a flame** that creeps from a dark cell into a lit one, at the edge of dawn or dusk, if crust that you haven't seen has changed the dark cell's slope. The mark follows the old arrow, and the flame goes another way. That flame can then go unmarked, wherever it creeps, until darkness shows it again. A look ahead can miss more, since it uses your old slopes all through the dark, and knows nothing of crust that has yet to harden. Only the heat is certain.
+The pencil is a guess. Many marks have no flame, since vents rest and marks never harden. **It can miss a flame** that creeps from a dark cell into a lit one, at the edge of dawn or dusk, if crust that you haven't seen has changed the dark cell's slope. The mark follows the old arrow, and the flame goes another way. That flame can then go unmarked, wherever it creeps, until darkness shows it again. A look ahead can miss more, since it uses your old slopes all through the dark, and knows nothing of crust that has yet to harden. A look ahead of 9 turns misses about one flame in nine. Only the heat is certain.
 
 ## What's proved
 These rules are proved of the game's state. Two jobs around them are only tested: drawing that state on the screen, with its warnings, ages, colors and words, and seeing that each key sets off its own rule and nothing more. Keys with Ctrl or Alt, and arrows with Shift, don't count as keys here, and Ctrl-C always quits.
