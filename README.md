@@ -13,7 +13,7 @@ Sulfur creeps one cell along the arrows every second turn, so by day you have to
 ## Slow terminals
 The game asks the terminal to confirm that it got each turn's screen, as xterm and most others will. The warning counts as drawn a twentieth of a second after that, however slow the terminal or the connection. **On a terminal that has never answered, there's only that pause,** from when the screen is sent. So if such a terminal is slow or has stalled, a key can burn you before the warning appears. The first request goes out ahead of the briefing.
 
-An answer never counts as a key. So that none reaches your shell, a quit waits for those that are still to come, for as long as it takes, or until Ctrl-C. Ctrl-C and Ctrl-Z wait for them too, but for a second and a half at most. A terminal that has never answered is waited for only in the program's first second and a half.
+An answer never counts as a key, even if it arrives in pieces. Only a terminal's very first can be mistaken, for Escape, if its first byte comes well ahead of the rest. So that no answer reaches your shell, a quit waits for those that are still to come, for as long as it takes, or until Ctrl-C. Ctrl-C and Ctrl-Z wait for them too, but for a second and a half at most. A terminal that has never answered is waited for only in the program's first second and a half.
 
 ## Waiting for dawn or dusk
 t waits till the light changes where you stand, which is the number of turns that the top row gives. They pass at once, each as an ordinary wait, and the advice line then says how many there were. Heat at your sides doesn't disturb you, but **t stops early at heat underfoot**, so that you see the warning before a flame reaches you. If that warning is already up, t's first turn burns you just when Space would, and otherwise no turn passes. **t can leave you with no safe move,** though that's rare: it may stop where staying and every step would burn you.
