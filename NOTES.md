@@ -1,8 +1,5 @@
 # Notes
 
-## Open questions about the spec
-- What if a terminal that has answered stops answering for good? Nothing tells it from one that's slow, and rule 6 holds however slow it is. So she goes on flinching wherever the heat threatens, and a quit waits until Ctrl-C.
-
 ## Rules that must always hold
 1. I'm never burned without having felt heat one step before.
 2. Sulfur creeps downhill, cools and hardens by the same rules whether I see it or not, and whatever I do.

@@ -13,6 +13,8 @@ Sulfur creeps one cell along the arrows every second turn, so by day you have to
 ## Slow terminals
 The game asks the terminal to confirm that it got each turn's screen, as xterm and most others will. The warning counts as drawn a twentieth of a second after that, however slow the terminal or the connection. **On a terminal that has never answered, there's only that pause,** from when the screen is sent. So if such a terminal is slow or has stalled, a key can burn you before the warning appears. The first request goes out ahead of the briefing.
 
+A terminal that has answered, and then stops for good, looks just like a slow one. It leaves her flinching wherever the heat threatens, and a quit waits until Ctrl-C.
+
 An answer never counts as a key, even if it arrives in pieces. Only a terminal's very first can be mistaken, for Escape, if its first byte comes well ahead of the rest. So that no answer reaches your shell, a quit waits for those that are still to come, for as long as it takes, or until Ctrl-C. Ctrl-C and Ctrl-Z wait for them too, but for a second and a half at most. A terminal that has never answered is waited for only in the program's first second and a half.
 
 ## Waiting for dawn or dusk
