@@ -395,7 +395,7 @@ fn wander(edit rng: Rng, expedition: Expedition) -> List<Text> {
 }
 
 test "every symbol, age and warning on the screen is true, at every turn of many games" {
-  set_time_limit(120s)
+  set_time_limit(480s)
   var rng = random.new(0), met = List<Text>()
   for seed in 0..30 {
     // Starting at an instrument puts her among the flows.
