@@ -38,6 +38,14 @@ test "it says so if there's no terminal" {
   expect main() == 1 and Log.lines.any(line => line.contains("can't use the terminal"))
 }
 
+test "a seed that isn't an integer, or is too large, is refused" {
+  (seed, complaint) =
+    each(("x", "--seed has to be an integer"), ("9223372036854775808", "--seed is out of range"))
+  Env.arguments = ["--seed", seed]
+  expect main() == 2 and Stdout.out.is_empty()
+  expect Log.lines.any(line => line.contains(complaint))
+}
+
 // What the terminal showed just before the program gave it back.
 fn last_frame() -> tui.Frame {
   var pane = tui.Pane.new(u16(Terminal.columns), u16(Terminal.rows), 0)
@@ -406,14 +414,19 @@ test "t only comes back from a look ahead, or takes back the question" {
   expect bottom_line(taken_back).contains("  t dawn/dusk  ")
 }
 
-// Her column and row on crater 0, after a d and then these bursts.
-fn place_after(bursts: [Text], gap: Duration) -> (Int, Int) {
-  Stdout.out.clear()
-  for row, line in screen_after(0, ["d"] + bursts, gap).lines()[1..20] {
+// Her column and row on the map.
+fn her_place(screen: Str) -> (Int, Int) {
+  for row, line in screen.lines()[1..20] {
     if line.char_list().find('@') is some(at) { return (at / 3, row) }
   }
 
   panic("she isn't on the map")
+}
+
+// Her place on crater 0, after a d and then these bursts.
+fn place_after(bursts: [Text], gap: Duration) -> (Int, Int) {
+  Stdout.out.clear()
+  her_place(screen_after(0, ["d"] + bursts, gap))
 }
 
 test "an arrow that arrives in pieces walks its own way" {
@@ -469,4 +482,55 @@ test "the front of a sequence that never ends doesn't swallow Space or Ctrl-C" {
 test "a paste is never played, even if its markers arrive in pieces" {
   pieces: List<Text> = ["\x1b", "[20", "0~dd\x1b", "d\x1b[", "201~", "d"]
   expect screen_after(0, pieces, gap: each(10ms, 200ms, 3s)).contains("139 turns left")
+}
+
+test "Ctrl-L and an arrow with Shift leave a flinch up, and Enter then goes on" {
+  keys: List<Text> = ["\x0c", "\x1b[1;2C", "\r"]
+  count = each(0..=3)
+  screen = screen_after(0, one_at_a_time("dsssdd") + keys[..count])
+  (turns, place) = if count < 3 { (135, (2, 12)) } else { (134, (3, 12)) }
+  expect screen.contains("You flinch") == (count < 3) and her_place(screen) == place
+  expect screen.contains("{turns} turns left") and screen.contains("♥♥♥")
+}
+
+test "Escape ends a flinch, but doesn't make the next repeat a first press" {
+  escaped = on_crater_0("dsssdd\x1b")
+  expect bottom_line(escaped).starts_with("arrows walk")
+    and escaped.text().contains("135 turns left")
+  expect on_crater_0("dsssdd\x1b\r").runs() == escaped.runs()
+  again = on_crater_0("dsssdd\x1b\rd").text()
+  expect again.contains("You flinch") and again.contains("135 turns left")
+}
+
+test "t ends the stop after a fall, and the same step is then a first press" {
+  (more, turns, words, place) = each(
+    ("", 110, "You stop after your fall.", (11, 3)),
+    ("t", 104, "You wait 6 turns.", (11, 3)),
+    ("ts", 103, "arrows walk", (11, 4)),
+  )
+
+  screen = screen_after(40, one_at_a_time(toward_new_dams + "sss" + more))
+  expect screen.contains("{turns} turns left") and screen.contains("♥♥♡") and screen.contains(words)
+  expect screen.contains("Press Enter") == more.is_empty() and her_place(screen) == place
+}
+
+test "t can leave her with no safe move, and its news outlasts a flinch but not a blocked step" {
+  (more, news, turns, hearts) = each(
+    ("", "You wait 15 turns.", 107, "♥♥♥"),
+    (" ", "You wait 15 turns.", 107, "♥♥♥"),
+    (" s", "You can't go that way.", 107, "♥♥♥"),
+    (" sw", "Blue fire burns you!", 106, "♥♥♡"),
+  )
+
+  screen = screen_after(115, one_at_a_time("wwwwdwwdddsssddddst" + more))
+  expect screen.lines()[21].trim() == news and screen.contains("You flinch") == (more == " ")
+  expect screen.contains("{turns} turns left") and screen.contains(hearts)
+  if turns == 107 { expect screen.contains("HEAT UNDERFOOT, and on 2 sides.") }
+}
+
+test "a larger window has the same screen in its middle, and is otherwise blank" {
+  var centered = tui.Frame.new((101, 31))
+  centered.put_frame(10, 3, on_crater_0(""))
+  (Terminal.columns, Terminal.rows) = (101, 31)
+  expect on_crater_0("").runs() == centered.runs()
 }
