@@ -31,13 +31,20 @@ class Terminal:
         self.keyboard, self.device = pty.openpty()
         ioctl(self.device, termios.TIOCSWINSZ, struct.pack("HHHH", 24, 80, 0, 0))
         self.process = subprocess.Popen(
-            command, stdin=self.device, stdout=self.device, env=env, start_new_session=True
+            command,
+            stdin=self.device,
+            stdout=self.device,
+            stderr=self.device,
+            env=env,
+            start_new_session=True,
+            preexec_fn=lambda: ioctl(0, termios.TIOCSCTTY, 0),  # A shell needs this to run jobs.
         )
 
     def __enter__(self):
         return self
 
     def __exit__(self, *_):
+        os.close(self.keyboard)  # The hang-up ends any job that a shell has started.
         self.process.kill()
         self.process.wait()
 
@@ -66,7 +73,13 @@ class Terminal:
                     self.read(0.3)
                     self.seen = len(self.output)
                     return text
-        raise AssertionError(f"it didn't show {texts}")
+        raise AssertionError(f"it didn't show {texts}, but {self.output[-500:]}")
+
+    def shown_until(self, text):
+        """Waits for this text, and returns all the output since the last wait."""
+        start = self.seen
+        self.wait_for(text)
+        return self.output[start:].decode()
 
     def walk_near_a_flame(self):
         """Leaves her in cool air. A step east is heat, and a step south from there is a flame."""
