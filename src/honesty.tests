@@ -9,10 +9,11 @@ import ./game { Expedition, Game }
 import ./model { Model, Place, history, place_of, steps }
 import ./sketches { generated }
 import ./tally { Tally }
+import ./timing
 import ./view
 import ./xterm { Silence }
 
-with view.Receipts = Silence {}
+with timing.Receipts = Silence {}
 
 // What a player reads in one cell of the map.
 data Reading { symbol: Char, age: Int, is_lit: Bool, is_underlined: Bool, shade: Shade }

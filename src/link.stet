@@ -4,7 +4,8 @@ import screen_io { ScreenIo }
 import tasks
 import extra/tui { Event, Receipt }
 import ./keyboard { Keyboard }
-import ./view { Delivery, Receipts }
+import ./layout
+import ./timing { Delivery, Receipts }
 
 // How much longer an Escape waits if it's the very first thing that the terminal sends.
 const time_for_first_escape = 200ms
@@ -36,7 +37,7 @@ pub fn Exchange.new() -> Exchange { Exchange {} }
 
 // Returns what to write, to have the terminal confirm all that was written before it.
 pub fn Exchange.request(edit self, purpose: Purpose, columns: Int, rows: Int) -> Text {
-  size = (min(columns, view.screen_columns), min(rows, view.screen_rows))
+  size = (min(columns, layout.screen_columns), min(rows, layout.screen_rows))
   _ = @display.draw(tui.Frame.new(size))
   receipt = @display.request_receipt() else return ""
   @unanswered.push(Request { receipt, purpose })

@@ -8,6 +8,7 @@ import terminal
 import extra/term_ui as ui
 import ./app { App }
 import ./link { Exchange, Link }
+import ./timing
 import ./view
 
 // Cross a sulfur crater where daylight hides the flames, and darkness hides the ground.
@@ -24,7 +25,7 @@ const time_to_stop = 5s
 fn run_on_screen(edit app: App) -> ui.Ending {
   palette = terminal.palette(:output)
   (ending, received) = terminal.full_screen(time_to_stop, screen => with ScreenIo = screen.io() {
-    with link.Line = Exchange(), view.Receipts = Link {}, ScreenIo = Link {} {
+    with link.Line = Exchange(), timing.Receipts = Link {}, ScreenIo = Link {} {
       // This goes first, so that its answer is ahead of any key that she presses at the briefing.
       link.ask(:first_time)
       first_asked = Clock.monotonic()

@@ -1,283 +1,31 @@
-// What the screen shows, and what each key does.
+// The view that term_ui runs, which joins the keys, the timing and the layout.
 import colors { ColorSupport }
 import extra/term_ui as ui
-import extra/tui { Frame, Key, Run }
-import ./app { App, Mode }
-import ./briefing
-import ./chart
-import ./game { Action }
-import ./grid
-import ./status
+import ./app { App }
+import ./keys
+import ./layout { screen_columns, screen_rows }
+import ./timing
 
-pub const screen_columns = 80
-pub const screen_rows = 24
-
-// A frame counts as shown this long after the terminal has confirmed it, or after it's sent if the
-// terminal has never answered.
-const time_to_show = 50ms
-
-// Whether the terminal has got all that was drawn before it was last asked.
-pub type Delivery = never_answered | waiting | confirmed
-
-pub port Receipts {
-  ask()
-  delivery() -> Delivery
-}
-
-const quit_question = "Give up this game? Press y to quit, or Space to go on."
-
-table action_for(key: Key) -> Action? {
-  :up or :char('w') or :char('k')    => :walk(:north)
-  :right or :char('d') or :char('l') => :walk(:east)
-  :down or :char('s') or :char('j')  => :walk(:south)
-  :left or :char('a') or :char('h')  => :walk(:west)
-  :char(' ') or :char('.')           => :wait
-  else                               => none
-}
-
-fn look_ahead_for(key: Key) -> Mode? {
-  :char(digit) = key else return none
-  if digit is '1'..='9' { :looking_ahead(Int(digit) - Int('0')) } else { none }
-}
-
-fn without_caps(key: Key) -> Key {
-  if key is :char(letter) { :char(letter.lower_ascii()) } else { key }
-}
-
-// This runs again after every key, so it changes the state only in `press` and at timers.
+// This runs again after every key, so it changes the state only at a key and at timers.
 pub fn show(edit app: App, palette: ColorSupport = :true_color) {
-  // A slow terminal's first answer shows that the pause alone wasn't enough.
-  if ui.has_changed("answers", "{Receipts.delivery() != :never_answered}") { app.shown_time = none }
-
+  timing.start_over_at_first_answer(edit app)
   ui.with_size((columns, rows) => {
     // She mustn't walk while the warning of heat is off the screen.
     fits = columns >= screen_columns and rows >= screen_rows
     ui.intercept_keys(event => {
       :key(key, :plain) = event else return false
-      press(edit app, without_caps(key), fits)
+      keys.press(edit app, keys.without_caps(key), fits)
       true
     })
 
-    if fits and app.mode is not :briefing(_) { note_when_shown(edit app) }
-
     if fits {
+      if app.mode is not :briefing(_) { timing.note_when_shown(edit app) }
       ui.canvas((edit frame) => {
         (left, top) = ((columns - screen_columns) / 2, (rows - screen_rows) / 2)
-        frame.put_frame(left, top, screen(app, palette))
+        frame.put_frame(left, top, layout.screen(app, palette))
       })
     } else {
-      ui.text(notice_when_small(app))
+      ui.text(layout.notice_when_small(app))
     }
   })
-}
-
-// Keys that arrive together are drawn as one frame, and a timer fires only after that frame. But it
-// counts from when the keys were read, however long they took, so the pause has a timer of its own.
-fn note_when_shown(edit app: App) {
-  time = app.game.memory.time
-  turn = "{time} of game {app.restarts}"
-  if ui.after("sent {turn}", 1ms) {
-    app.sent_time = time
-    Receipts.ask()
-  }
-
-  delivery = Receipts.delivery()
-  if app.sent_time != time or delivery == :waiting { return }
-  if ui.after("shown {turn}, {delivery}", time_to_show) { app.shown_time = time }
-}
-
-fn press(edit app: App, key: Key, fits: Bool) {
-  spec before = old app
-
-  // A game in progress ends only at a y that comes straight after a q, whatever the window. So no
-  // key both asks and answers, and holding one can't end a game.
-  claim if before.is_under_way() and (key != :char('y') or before.mode != :quitting) {
-    ui.quit never called
-  }
-
-  claim if app.mode == :quitting { key == :char('q') }
-
-  // Only a key that walks or waits can change it, or Enter after a flinch, and only while the map
-  // and its warning are shown.
-  spec insists = key == :enter and before.flinch is not none
-  claim if before.is_under_way() and action_for(key) is none and key != :char('t') and not insists {
-    app.game == before.game
-  }
-
-  claim if not fits or before.mode != :playing { app.game == before.game }
-
-  // A t waits just when the map is in play and the last key wasn't t, so holding it waits once.
-  spec waits_long = key == :char('t') and fits and before.mode == :playing and not before.follows_t
-  claim app.follows_t == (key == :char('t'))
-  claim App.wait_for_light.calls.size == if waits_long { 1 } else { 0 }
-  claim if key == :char('t') and not waits_long { app.game == before.game }
-
-  // Neither p nor a digit changes the game, even once it's over, or what counts as a repeat.
-  claim if key is :char('p' | '1'..='9') {
-    app.game == before.game and app.last_action == before.last_action and app.flinch is none
-  }
-
-  // Only p on the map turns the pencil on or off, so it stays as it's set through r and n.
-  claim (app.shows_pencil != before.shows_pencil)
-    == (key == :char('p') and fits and before.mode == :playing)
-
-  // No key burns her until the turn has been shown, and no key counts as showing it.
-  claim if app.game.injuries > before.game.injuries and app.game.report.injury == :burn {
-    before.shown_time == before.game.memory.time
-  }
-
-  // A t can play many turns, but hurts her at most once, and only if its first had been shown.
-  claim if key == :char('t') {
-    app.game.injuries <= before.game.injuries + if before.is_shown() { 1 } else { 0 }
-  }
-
-  claim app.shown_time is none or app.shown_time == before.shown_time
-
-  // A crater is slow to make, so no key makes another until the last one has been shown.
-  claim if before.restarts > 0 and before.shown_time is none { App.new never called }
-  claim App.new.calls.size <= 1 and app.restarts >= before.restarts
-  claim if App.new called { app.restarts > 0 and app.shown_time is none }
-
-  // A key that's held never burns her.
-  claim if action_for(key) is some(action) {
-    app.last_action == action
-      and if before.last_action == action and app.game != before.game {
-        app.game.report.injury != :burn
-      }
-  }
-
-  // Nor does it make her fall where her map had a dam.
-  claim if action_for(key) is some(action)
-      and before.last_action == action
-      and app.game != before.game
-      and before.game.memory.sightings[app.game.position].ground is some(mapped) {
-    mapped.crust < 2 or app.game.report.injury != :fall
-  }
-
-  // Nor can a held Enter insist twice, since a flinch lasts one key, unless Enter came too soon.
-  claim app.flinch is none
-    or app.flinch == action_for(key)
-    or (insists
-      and not before.is_shown()
-      and app.flinch == before.flinch
-      and app.game == before.game)
-
-  is_in_play = fits and app.mode == :playing
-  if is_in_play and action_for(key) is some(action) {
-    app.act(action)
-  } else if is_in_play and key == :enter {
-    app.insist()
-  } else if is_in_play and key == :char('t') and not app.follows_t {
-    app.wait_for_light()
-  } else {
-    app.skip(action_for(key))
-  }
-
-  app.follows_t = key == :char('t')
-
-  if key == :char('q') {
-    if app.is_under_way() { app.mode = :quitting } else { ui.quit() }
-    return
-  }
-
-  if key == :char('y') and app.mode == :quitting { ui.quit() }
-
-  // Any other key only closes the question about quitting, or a briefing or a look ahead that could
-  // be read. But ? turns the briefing's first page, and a digit looks ahead afresh.
-  match app.mode {
-    :quitting => app.mode = :playing
-    :briefing(:rules) if key == :char('?') => if fits { app.mode = :briefing(:pencil) }
-    :briefing(_) => if fits { app.mode = :playing }
-    :looking_ahead(_) => if fits { app.mode = look_ahead_for(key) else :playing }
-    :playing => if fits { run_command(edit app, key) }
-  }
-}
-
-fn run_command(edit app: App, key: Key) {
-  match key {
-    :char('?') => app.mode = :briefing(:rules)
-    :char('p') => app.shows_pencil = not app.shows_pencil
-    :char('r') => app.restart(app.seed)
-    :char('n') => app.restart(none)
-    else => app.mode = look_ahead_for(key) else :playing
-  }
-}
-
-fn notice_when_small(app: App) -> Text {
-  if app.mode == :quitting { return quit_question }
-  "Make the window at least {screen_columns} by {screen_rows}, or press q to quit."
-}
-
-fn screen(app: App, palette: ColorSupport) -> Frame {
-  var frame = Frame.new((screen_columns, screen_rows))
-  if app.mode is :briefing(page) {
-    briefing.draw(edit frame, page)
-  } else {
-    draw_game(edit frame, app, palette)
-  }
-
-  frame
-}
-
-// The longest crater number leaves 56 columns for this line.
-fn key_help(app: App) -> List<Run> {
-  if app.mode == :quitting { return status.warning(quit_question) }
-
-  if app.mode is :looking_ahead(turns) {
-    return status.warning(
-      "Looking {turns.with_noun("turn", "turns")} ahead. Press Enter to come back."
-    )
-  }
-
-  if app.flinch is some(action) {
-    if app.game.heat().threatens(action) {
-      return status.warning("You flinch from the heat. Press Enter to do it anyway.")
-    }
-
-    reason = if app.faces_dam(action) { "short of a dam" } else { "after your fall" }
-    return status.warning("You stop {reason}. Press Enter to go on anyway.")
-  }
-
-  walk = if app.game.outcome() is none { "arrows walk  Space waits  " } else { "" }
-  extra = if app.game.outcome() is not none {
-    "r same crater again  n new crater  "
-  } else if app.is_under_way() {
-    "t dawn/dusk  "
-  } else {
-    "n new crater  "
-  }
-
-  status.hint("{walk}{extra}? help  q quits")
-}
-
-fn layer_for(app: App) -> chart.Layer {
-  if app.mode is :looking_ahead(turns) { return :ahead(turns) }
-  if app.shows_pencil { :pencil } else { :flames }
-}
-
-fn draw_game(edit frame: Frame, app: App, palette: ColorSupport) {
-  frame.put_row(1, 0, status.clock(app.game))
-  put_right(edit frame, 0, status.kit(app.game))
-  layer = layer_for(app)
-  chart.draw(edit frame, 1, 1, app.game, palette, layer)
-
-  first_line = if app.game.outcome() is some(outcome) {
-    status.verdict(app.game, outcome)
-  } else {
-    status.heat_line(app.game.heat())
-  }
-
-  lines = [
-    first_line,
-    status.news(app.game, shows_marks: layer != :flames, long_wait: app.long_wait),
-    chart.legend(layer),
-    key_help(app),
-  ]
-  for i, line in lines { frame.put_row(1, 1 + grid.rows + i, line) }
-  put_right(edit frame, screen_rows - 1, status.hint("#{app.seed}"))
-}
-
-// Lines up the end of `runs` with the right edge of the map.
-fn put_right(edit frame: Frame, row: Int, runs: [Run]) {
-  frame.put_row(1 + chart.width - tui.row_width(runs), row, runs)
 }

@@ -1,9 +1,11 @@
 // A Session runs the view with no terminal.
 import random
 import ./crater { Vent }
-import ./game { Expedition, Game, Station }
+import ./game { Action, Expedition, Game, Station }
+import ./grid
 import ./route
 import ./sketches { at, sketch, spurt }
+import ./timing { Receipts }
 import ./xterm { Silence }
 
 with Receipts = Silence {}

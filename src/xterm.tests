@@ -2,7 +2,7 @@
 import tasks
 import extra/tui
 import server/scenarios { HostProcess, start_command }
-import ./view { Delivery, Receipts }
+import ./timing { Delivery, Receipts }
 
 const tick = 10ms
 

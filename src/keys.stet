@@ -1,0 +1,140 @@
+// What each key does.
+import extra/term_ui as ui
+import extra/tui { Key }
+import ./app { App, Mode }
+import ./game { Action }
+
+table action_for(key: Key) -> Action? {
+  :up or :char('w') or :char('k')    => :walk(:north)
+  :right or :char('d') or :char('l') => :walk(:east)
+  :down or :char('s') or :char('j')  => :walk(:south)
+  :left or :char('a') or :char('h')  => :walk(:west)
+  :char(' ') or :char('.')           => :wait
+  else                               => none
+}
+
+fn look_ahead_for(key: Key) -> Mode? {
+  :char(digit) = key else return none
+  if digit is '1'..='9' { :looking_ahead(Int(digit) - Int('0')) } else { none }
+}
+
+pub fn without_caps(key: Key) -> Key {
+  if key is :char(letter) { :char(letter.lower_ascii()) } else { key }
+}
+
+pub fn press(edit app: App, key: Key, fits: Bool) {
+  spec before = old app
+
+  // A game in progress ends only at a y that comes straight after a q, whatever the window. So no
+  // key both asks and answers, and holding one can't end a game.
+  claim if before.is_under_way() and (key != :char('y') or before.mode != :quitting) {
+    ui.quit never called
+  }
+
+  claim if app.mode == :quitting { key == :char('q') }
+
+  // Only a key that walks or waits can change it, or Enter after a flinch, and only while the map
+  // and its warning are shown.
+  spec insists = key == :enter and before.flinch is not none
+  claim if before.is_under_way() and action_for(key) is none and key != :char('t') and not insists {
+    app.game == before.game
+  }
+
+  claim if not fits or before.mode != :playing { app.game == before.game }
+
+  // A t waits just when the map is in play and the last key wasn't t, so holding it waits once.
+  spec waits_long = key == :char('t') and fits and before.mode == :playing and not before.follows_t
+  claim app.follows_t == (key == :char('t'))
+  claim App.wait_for_light.calls.size == if waits_long { 1 } else { 0 }
+  claim if key == :char('t') and not waits_long { app.game == before.game }
+
+  // Neither p nor a digit changes the game, even once it's over, or what counts as a repeat.
+  claim if key is :char('p' | '1'..='9') {
+    app.game == before.game and app.last_action == before.last_action and app.flinch is none
+  }
+
+  // Only p on the map turns the pencil on or off, so it stays as it's set through r and n.
+  claim (app.shows_pencil != before.shows_pencil)
+    == (key == :char('p') and fits and before.mode == :playing)
+
+  // No key burns her until the turn has been shown, and no key counts as showing it.
+  claim if app.game.injuries > before.game.injuries and app.game.report.injury == :burn {
+    before.shown_time == before.game.memory.time
+  }
+
+  // A t can play many turns, but hurts her at most once, and only if its first had been shown.
+  claim if key == :char('t') {
+    app.game.injuries <= before.game.injuries + if before.is_shown() { 1 } else { 0 }
+  }
+
+  claim app.shown_time is none or app.shown_time == before.shown_time
+
+  // A crater is slow to make, so no key makes another until the last one has been shown.
+  claim if before.restarts > 0 and before.shown_time is none { App.new never called }
+  claim App.new.calls.size <= 1 and app.restarts >= before.restarts
+  claim if App.new called { app.restarts > 0 and app.shown_time is none }
+
+  // A key that's held never burns her.
+  claim if action_for(key) is some(action) {
+    app.last_action == action
+      and if before.last_action == action and app.game != before.game {
+        app.game.report.injury != :burn
+      }
+  }
+
+  // Nor does it make her fall where her map had a dam.
+  claim if action_for(key) is some(action)
+      and before.last_action == action
+      and app.game != before.game
+      and before.game.memory.sightings[app.game.position].ground is some(mapped) {
+    mapped.crust < 2 or app.game.report.injury != :fall
+  }
+
+  // Nor can a held Enter insist twice, since a flinch lasts one key, unless Enter came too soon.
+  claim app.flinch is none
+    or app.flinch == action_for(key)
+    or (insists
+      and not before.is_shown()
+      and app.flinch == before.flinch
+      and app.game == before.game)
+
+  is_in_play = fits and app.mode == :playing
+  if is_in_play and action_for(key) is some(action) {
+    app.act(action)
+  } else if is_in_play and key == :enter {
+    app.insist()
+  } else if is_in_play and key == :char('t') and not app.follows_t {
+    app.wait_for_light()
+  } else {
+    app.skip(action_for(key))
+  }
+
+  app.follows_t = key == :char('t')
+
+  if key == :char('q') {
+    if app.is_under_way() { app.mode = :quitting } else { ui.quit() }
+    return
+  }
+
+  if key == :char('y') and app.mode == :quitting { ui.quit() }
+
+  // Any other key only closes the question about quitting, or a briefing or a look ahead that could
+  // be read. But ? turns the briefing's first page, and a digit looks ahead afresh.
+  match app.mode {
+    :quitting => app.mode = :playing
+    :briefing(:rules) if key == :char('?') => if fits { app.mode = :briefing(:pencil) }
+    :briefing(_) => if fits { app.mode = :playing }
+    :looking_ahead(_) => if fits { app.mode = look_ahead_for(key) else :playing }
+    :playing => if fits { run_command(edit app, key) }
+  }
+}
+
+fn run_command(edit app: App, key: Key) {
+  match key {
+    :char('?') => app.mode = :briefing(:rules)
+    :char('p') => app.shows_pencil = not app.shows_pencil
+    :char('r') => app.restart(app.seed)
+    :char('n') => app.restart(none)
+    else => app.mode = look_ahead_for(key) else :playing
+  }
+}
