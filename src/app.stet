@@ -9,6 +9,9 @@ import ./route
 // Giving up a game in progress has to be confirmed, since q is beside W and A.
 pub type Mode = briefing(Page) | playing | looking_ahead(turns: Size) | quitting
 
+// What a key can play on the map: a step or a wait, Enter after a stop, or t.
+pub type Move = act(Action) | insist | wait_for_light
+
 // What came of a wait for dawn or dusk. The game's own report is only of the last turn.
 pub type LongWait = passed(turns: Size, is_burned: Bool) | no_time
 
@@ -21,7 +24,7 @@ pub type App {
   pub readonly flinch: Action? = none,  // what the latest key would have done, but for the risk
   pub readonly fall_step: Direction? = none,  // of her latest turn, if she fell in it
   pub readonly long_wait: LongWait? = none,  // until her next step or wait
-  pub follows_t: Bool = false,  // whether the latest key was t, played or not
+  pub readonly follows_t: Bool = false,  // whether the latest key was t, played or not
   pub sent_time: Size? = none,  // of the latest turn whose map has gone to the terminal
   pub shown_time: Size? = none,  // of the latest that has then been there for a moment
   pub readonly restarts: Size = 0,
@@ -37,12 +40,30 @@ pub fn App.with_game(seed: Int, take game: Game) -> App { App { seed, game } }
 // Whether the screen has shown the present turn, with any warning of heat.
 pub fn App.is_shown(self) -> Bool { @shown_time == @game.memory.time }
 
+// Every key comes to either this or `skip`, and between them they keep track of what's a repeat.
+pub fn App.play(edit self, move: Move) {
+  match move {
+    :act(action) => @act(action)
+    :insist => @insist()
+    :wait_for_light => if @follows_t { @skip(move) } else { @wait_for_light() }
+  }
+
+  @follows_t = move == :wait_for_light
+}
+
+// Notes a key that wasn't played, since it may still be held once the map is in play.
+pub fn App.skip(edit self, move: Move?) {
+  if move is some(:act(action)) { @last_action = action }
+  @follows_t = move == :wait_for_light
+  @flinch = none
+}
+
 // Plays a key's action, unless she may not have meant the risk. She flinches from the heat until
 // its warning has been shown, and from a repeat into the heat, onto a dam that she remembers or of
 // the step on which she has just fallen. A terminal doesn't say that a key is held, and timing
 // can't tell either, since keyboards differ and terminals stall. So every such repeat takes another
 // key to `insist`.
-pub fn App.act(edit self, action: Action) {
+fn App.act(edit self, action: Action) {
   spec before = old self
   spec is_repeat = before.last_action == action
   claim @last_action == action and (@flinch is none or @flinch == action)
@@ -69,13 +90,13 @@ pub fn App.act(edit self, action: Action) {
   if @game.outcome() is none and (is_too_hot or may_trip) {
     @flinch = action
   } else {
-    @play(action)
+    @go_ahead(action)
   }
 }
 
 // Plays the action that she has just flinched from, if there is one. She goes on flinching from
 // the heat until its warning has been shown.
-pub fn App.insist(edit self) {
+fn App.insist(edit self) {
   spec before = old self
   claim if before.flinch is some(action)
       and (before.is_shown() or not before.game.heat().threatens(action)) {
@@ -88,7 +109,7 @@ pub fn App.insist(edit self) {
 
   action = @flinch else return
   if not @is_shown() and @game.heat().threatens(action) { return }
-  @play(action)
+  @go_ahead(action)
 }
 
 // Once a step has made her fall, even one that took Enter, holding its key changes nothing more.
@@ -112,7 +133,7 @@ pub fn a_held_key_falls_once(start: App, action: Action, repeats: Size) -> Bool 
   held.game == fallen
 }
 
-fn App.play(edit self, action: Action) {
+fn App.go_ahead(edit self, action: Action) {
   @flinch = none
   if @game.outcome() is none { @long_wait = none }
   time = @game.memory.time
@@ -176,7 +197,7 @@ pub fn App.wait_for_light(edit self) {
 
   turns = light.turns_to_change(@game.position, @game.memory.time)
   if turns >= @game.turns_left() {
-    @skip(:wait)
+    @last_action = :wait
     @long_wait = :no_time
     return
   }
@@ -230,12 +251,6 @@ spec fn is_onto_old_dam(map: Memory, from: Cell, action: Action) -> Bool {
       and map.sightings[to].ground is some(ground)
       and ground.crust >= 2
   }
-}
-
-// Notes a key that wasn't played, since it may still be held once the map is in play.
-pub fn App.skip(edit self, action: Action?) {
-  @last_action = action else @last_action
-  @flinch = none
 }
 
 pub fn App.is_under_way(self) -> Bool {

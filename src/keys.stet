@@ -1,27 +1,79 @@
 // What each key does.
 import extra/term_ui as ui
 import extra/tui { Key }
-import ./app { App, Mode }
+import ./app { App, Mode, Move }
 import ./game { Action }
 
-table action_for(key: Key) -> Action? {
-  :up or :char('w') or :char('k')    => :walk(:north)
-  :right or :char('d') or :char('l') => :walk(:east)
-  :down or :char('s') or :char('j')  => :walk(:south)
-  :left or :char('a') or :char('h')  => :walk(:west)
-  :char(' ') or :char('.')           => :wait
+type Command =
+  | play(Move)
+  | go_to(Mode)
+  | toggle_pencil
+  | same_crater
+  | new_crater
+  | ask_to_quit
+  | quit
+  | nothing
+
+// The first row that matches applies. `fits` is whether the window has room for the screen. Without
+// that, only quitting works, since she mustn't walk while the warning of heat is off the screen.
+table command_for(fits: Bool, mode: Mode, key: Key) -> Command {
+  _     | _                 | :char('q')       => :ask_to_quit
+  _     | :quitting         | :char('y')       => :quit
+  _     | :quitting         | _                => :go_to(:playing)
+  false | _                 | _                => :nothing
+  _     | :briefing(:rules) | :char('?')       => :go_to(:briefing(:pencil))
+  _     | :briefing(_)      | _                => :go_to(:playing)
+  _     | _                 | :char('1'..='9') => :go_to(:looking_ahead(digit_on(key)))
+  _     | :looking_ahead(_) | _                => :go_to(:playing)
+  _     | :playing          | :char('?')       => :go_to(:briefing(:rules))
+  _     | :playing          | :char('p')       => :toggle_pencil
+  _     | :playing          | :char('r')       => :same_crater
+  _     | :playing          | :char('n')       => :new_crater
+  _     | :playing          | _                => move_for(key).map(Command.play) else :nothing
+}
+
+table move_for(key: Key) -> Move? {
+  :up or :char('w') or :char('k')    => :act(:walk(:north))
+  :right or :char('d') or :char('l') => :act(:walk(:east))
+  :down or :char('s') or :char('j')  => :act(:walk(:south))
+  :left or :char('a') or :char('h')  => :act(:walk(:west))
+  :char(' ') or :char('.')           => :act(:wait)
+  :enter                             => :insist
+  :char('t')                         => :wait_for_light
   else                               => none
 }
 
-fn look_ahead_for(key: Key) -> Mode? {
-  :char(digit) = key else return none
-  if digit is '1'..='9' { :looking_ahead(Int(digit) - Int('0')) } else { none }
+fn digit_on(key: Key) -> Size {
+  :char(digit) = key else panic("it's a digit's key")
+  Int(digit) - Int('0')
 }
 
 pub fn without_caps(key: Key) -> Key {
   if key is :char(letter) { :char(letter.lower_ascii()) } else { key }
 }
 
+fn carry_out(edit app: App, command: Command) {
+  match command {
+    :play(move) => app.play(move)
+    :go_to(mode) => app.mode = mode
+    :toggle_pencil => app.shows_pencil = not app.shows_pencil
+    :same_crater => app.restart(app.seed)
+    :new_crater => app.restart(none)
+    :ask_to_quit => if app.is_under_way() { app.mode = :quitting } else { ui.quit() }
+    :quit => {
+      ui.quit()
+      app.mode = :playing
+    }
+    :nothing => {}
+  }
+}
+
+// The step or the single wait that a key stands for.
+spec fn action_for(key: Key) -> Action? {
+  if move_for(key) is some(:act(action)) { action } else { none }
+}
+
+// Carries out the key's command. The claims are the rules that the tables above have to keep.
 pub fn press(edit app: App, key: Key, fits: Bool) {
   spec before = old app
 
@@ -98,43 +150,7 @@ pub fn press(edit app: App, key: Key, fits: Bool) {
       and app.flinch == before.flinch
       and app.game == before.game)
 
-  is_in_play = fits and app.mode == :playing
-  if is_in_play and action_for(key) is some(action) {
-    app.act(action)
-  } else if is_in_play and key == :enter {
-    app.insist()
-  } else if is_in_play and key == :char('t') and not app.follows_t {
-    app.wait_for_light()
-  } else {
-    app.skip(action_for(key))
-  }
-
-  app.follows_t = key == :char('t')
-
-  if key == :char('q') {
-    if app.is_under_way() { app.mode = :quitting } else { ui.quit() }
-    return
-  }
-
-  if key == :char('y') and app.mode == :quitting { ui.quit() }
-
-  // Any other key only closes the question about quitting, or a briefing or a look ahead that could
-  // be read. But ? turns the briefing's first page, and a digit looks ahead afresh.
-  match app.mode {
-    :quitting => app.mode = :playing
-    :briefing(:rules) if key == :char('?') => if fits { app.mode = :briefing(:pencil) }
-    :briefing(_) => if fits { app.mode = :playing }
-    :looking_ahead(_) => if fits { app.mode = look_ahead_for(key) else :playing }
-    :playing => if fits { run_command(edit app, key) }
-  }
-}
-
-fn run_command(edit app: App, key: Key) {
-  match key {
-    :char('?') => app.mode = :briefing(:rules)
-    :char('p') => app.shows_pencil = not app.shows_pencil
-    :char('r') => app.restart(app.seed)
-    :char('n') => app.restart(none)
-    else => app.mode = look_ahead_for(key) else :playing
-  }
+  command = command_for(fits, app.mode, key)
+  if command is not :play(_) { app.skip(move_for(key)) }
+  carry_out(edit app, command)
 }

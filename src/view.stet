@@ -10,7 +10,6 @@ import ./timing
 pub fn show(edit app: App, palette: ColorSupport = :true_color) {
   timing.start_over_at_first_answer(edit app)
   ui.with_size((columns, rows) => {
-    // She mustn't walk while the warning of heat is off the screen.
     fits = columns >= screen_columns and rows >= screen_rows
     ui.intercept_keys(event => {
       :key(key, :plain) = event else return false
