@@ -12,6 +12,10 @@ pub type Mode = briefing(Page) | playing | looking_ahead(turns: Size) | quitting
 // What a key can play on the map: a step or a wait, Enter after a stop, or t.
 pub type Move = act(Action) | insist | wait_for_light
 
+// An action that she hasn't taken, in case she didn't mean the risk. Enter takes it anyway.
+pub data Stop { action: Action, reason: StopReason }
+pub type StopReason = heat | dam | fall
+
 // What came of a wait for dawn or dusk. The game's own report is only of the last turn.
 pub type LongWait = passed(turns: Size, is_burned: Bool) | no_time
 
@@ -21,7 +25,7 @@ pub type App {
   pub mode: Mode = :briefing(:rules),
   pub shows_pencil: Bool = false,
   pub readonly last_action: Action? = none,  // of the latest key that had one, played or not
-  pub readonly flinch: Action? = none,  // what the latest key would have done, but for the risk
+  pub readonly stop: Stop? = none,  // of the latest key
   pub readonly fall_step: Direction? = none,  // of her latest turn, if she fell in it
   pub readonly long_wait: LongWait? = none,  // until her next step or wait
   pub readonly follows_t: Bool = false,  // whether the latest key was t, played or not
@@ -55,18 +59,32 @@ pub fn App.play(edit self, move: Move) {
 pub fn App.skip(edit self, move: Move?) {
   if move is some(:act(action)) { @last_action = action }
   @follows_t = move == :wait_for_light
-  @flinch = none
+  @stop = none
 }
 
-// Plays a key's action, unless she may not have meant the risk. She flinches from the heat until
-// its warning has been shown, and from a repeat into the heat, onto a dam that she remembers or of
-// the step on which she has just fallen. A terminal doesn't say that a key is held, and timing
-// can't tell either, since keyboards differ and terminals stall. So every such repeat takes another
-// key to `insist`.
+// Why she may not have meant this action. A terminal doesn't say that a key is held, and timing
+// can't tell either, since keyboards differ and terminals stall. So every repeat may be held.
+fn App.reason_to_stop(self, action: Action, may_be_held: Bool) -> StopReason? {
+  if @game.outcome() is not none { return none }
+  if (may_be_held or not @is_shown()) and @game.heat().threatens(action) { return :heat }
+  if may_be_held and @faces_dam(action) { return :dam }
+  if may_be_held and action is :walk(way) and @fall_step == way { return :fall }
+  none
+}
+
+// Only her map counts, or stopping would give away a dam that she hasn't seen.
+fn App.faces_dam(self, action: Action) -> Bool {
+  :walk(direction) = action else return false
+  cell = grid.neighbor(@game.position, direction) else return false
+  ground = @game.memory.sightings[cell].ground else return false
+  not @game.memory.is_lit(cell) and ground.is_dam()
+}
+
+// Plays a step or a wait, unless she has a reason to stop.
 fn App.act(edit self, action: Action) {
   spec before = old self
   spec is_repeat = before.last_action == action
-  claim @last_action == action and (@flinch is none or @flinch == action)
+  claim @last_action == action and (@stop is none or @stop?.action == action)
 
   // No key burns her before the warning, and no repeat does, however late it comes.
   claim if (is_repeat or not before.is_shown()) and @game != before.game {
@@ -77,39 +95,39 @@ fn App.act(edit self, action: Action) {
   spec fears_heat = (is_repeat or not before.is_shown()) and before.game.heat().threatens(action)
   spec fears_dam = is_repeat and is_onto_old_dam(before.game.memory, before.game.position, action)
   spec fears_fall = is_repeat and action is :walk(way) and before.fall_step == way
-  claim (@flinch is not none)
+  claim (@stop is not none)
     == (before.game.outcome() is none and (fears_heat or fears_dam or fears_fall))
+  claim if @stop is some(stop) {
+    stop.reason == if fears_heat { StopReason.heat } else if fears_dam { :dam } else { :fall }
+  }
+
   claim @fall_step == fall_step_after(before, action, @game)
-  claim if @flinch is none { Game.act(action: action) called } else { @game == before.game }
+  claim if @stop is none { Game.act(action: action) called } else { @game == before.game }
   claim Game.act.calls.size <= 1
 
-  may_be_held = @last_action == action
+  reason = @reason_to_stop(action, may_be_held: @last_action == action)
   @last_action = action
-  is_too_hot = (may_be_held or not @is_shown()) and @game.heat().threatens(action)
-  may_trip = may_be_held and (@faces_dam(action) or (action is :walk(way) and @fall_step == way))
-  if @game.outcome() is none and (is_too_hot or may_trip) {
-    @flinch = action
-  } else {
-    @go_ahead(action)
-  }
+  if reason is some(why) { @stop = Stop { action, reason: why } } else { @go_ahead(action) }
 }
 
-// Plays the action that she has just flinched from, if there is one. She goes on flinching from
-// the heat until its warning has been shown.
+// Plays the action that she has just stopped at, if there is one, as a first press would. So she
+// goes on flinching from the heat until its warning has been shown.
 fn App.insist(edit self) {
   spec before = old self
-  claim if before.flinch is some(action)
+  claim if before.stop?.action is some(action)
       and (before.is_shown() or not before.game.heat().threatens(action)) {
-    @flinch is none and Game.act(action: action) called
+    @stop is none and Game.act(action: action) called
   }
 
-  claim if before.flinch is none { self == before }
-  claim if before.flinch is some(action) { @fall_step == fall_step_after(before, action, @game) }
+  claim if before.stop is none { self == before }
+  claim if before.stop?.action is some(action) {
+    @fall_step == fall_step_after(before, action, @game)
+  }
+
   claim if not before.is_shown() and @game != before.game { @game.report.injury != :burn }
 
-  action = @flinch else return
-  if not @is_shown() and @game.heat().threatens(action) { return }
-  @go_ahead(action)
+  action = @stop?.action else return
+  if @reason_to_stop(action, may_be_held: false) is none { @go_ahead(action) }
 }
 
 // Once a step has made her fall, even one that took Enter, holding its key changes nothing more.
@@ -134,7 +152,7 @@ pub fn a_held_key_falls_once(start: App, action: Action, repeats: Size) -> Bool 
 }
 
 fn App.go_ahead(edit self, action: Action) {
-  @flinch = none
+  @stop = none
   if @game.outcome() is none { @long_wait = none }
   time = @game.memory.time
   @game.act(action)
@@ -158,7 +176,7 @@ pub fn App.wait_for_light(edit self) {
   spec start = before.game.memory.time
   spec is_on = before.game.outcome() is none
   spec is_last_night = not light.is_lit(here, start) and light.day_number(here, start) == 4
-  claim @flinch is none and if is_on { @last_action == :wait }
+  claim @stop is none and if is_on { @last_action == :wait }
 
   // The game is just as that many single waits would leave it.
   claim @game == after_waits(before.game, @game.memory.time - start)
@@ -192,7 +210,7 @@ pub fn App.wait_for_light(edit self) {
     @game.injuries == before.game.injuries + if is_meant and warning.is_underfoot { 1 } else { 0 }
   }
 
-  @flinch = none
+  @stop = none
   if @game.outcome() is not none { return }
 
   turns = light.turns_to_change(@game.position, @game.memory.time)
@@ -216,11 +234,11 @@ pub fn App.wait_for_light(edit self) {
     invariant @last_action == if passed > 0 { Action.wait } else { before.last_action }
 
     @act(:wait)
-    if @flinch is not none { break }
+    if @stop is not none { break }
     passed += 1
   }
 
-  @flinch = none
+  @stop = none
   @long_wait = :passed(passed, @game.injuries > injuries)
 }
 
@@ -233,14 +251,6 @@ fn after_wait(start: Game) -> Game {
   var later = start
   later.act(:wait)
   later
-}
-
-// Only her map counts, or stopping would give away a dam that she hasn't seen.
-pub fn App.faces_dam(self, action: Action) -> Bool {
-  :walk(direction) = action else return false
-  cell = grid.neighbor(@game.position, direction) else return false
-  ground = @game.memory.sightings[cell].ground else return false
-  not @game.memory.is_lit(cell) and ground.is_dam()
 }
 
 // Whether this is a step into a dark cell where she remembers two or more layers of crust.

@@ -85,9 +85,9 @@ pub fn press(edit app: App, key: Key, fits: Bool) {
 
   claim if app.mode == :quitting { key == :char('q') }
 
-  // Only a key that walks or waits can change it, or Enter after a flinch, and only while the map
+  // Only a key that walks or waits can change it, or Enter after a stop, and only while the map
   // and its warning are shown.
-  spec insists = key == :enter and before.flinch is not none
+  spec insists = key == :enter and before.stop is not none
   claim if before.is_under_way() and action_for(key) is none and key != :char('t') and not insists {
     app.game == before.game
   }
@@ -102,7 +102,7 @@ pub fn press(edit app: App, key: Key, fits: Bool) {
 
   // Neither p nor a digit changes the game, even once it's over, or what counts as a repeat.
   claim if key is :char('p' | '1'..='9') {
-    app.game == before.game and app.last_action == before.last_action and app.flinch is none
+    app.game == before.game and app.last_action == before.last_action and app.stop is none
   }
 
   // Only p on the map turns the pencil on or off, so it stays as it's set through r and n.
@@ -142,13 +142,10 @@ pub fn press(edit app: App, key: Key, fits: Bool) {
     mapped.crust < 2 or app.game.report.injury != :fall
   }
 
-  // Nor can a held Enter insist twice, since a flinch lasts one key, unless Enter came too soon.
-  claim app.flinch is none
-    or app.flinch == action_for(key)
-    or (insists
-      and not before.is_shown()
-      and app.flinch == before.flinch
-      and app.game == before.game)
+  // Nor can a held Enter insist twice, since a stop lasts one key, unless Enter came too soon.
+  claim app.stop is none
+    or app.stop?.action == action_for(key)
+    or (insists and not before.is_shown() and app.stop == before.stop and app.game == before.game)
 
   command = command_for(fits, app.mode, key)
   if command is not :play(_) { app.skip(move_for(key)) }

@@ -1,7 +1,7 @@
 // Puts the screen together, from the map and the lines around it or from the briefing.
 import colors { ColorSupport }
 import extra/tui { Frame, Run }
-import ./app { App }
+import ./app { App, StopReason }
 import ./briefing
 import ./chart
 import ./grid
@@ -11,6 +11,12 @@ pub const screen_columns = 80
 pub const screen_rows = 24
 
 const quit_question = "Give up this game? Press y to quit, or Space to go on."
+
+table stop_notice(reason: StopReason) -> Str {
+  :heat => "You flinch from the heat. Press Enter to do it anyway."
+  :dam  => "You stop short of a dam. Press Enter to go on anyway."
+  :fall => "You stop after your fall. Press Enter to go on anyway."
+}
 
 pub fn notice_when_small(app: App) -> Text {
   if app.mode == :quitting { return quit_question }
@@ -38,14 +44,7 @@ fn key_help(app: App) -> List<Run> {
     )
   }
 
-  if app.flinch is some(action) {
-    if app.game.heat().threatens(action) {
-      return status.warning("You flinch from the heat. Press Enter to do it anyway.")
-    }
-
-    reason = if app.faces_dam(action) { "short of a dam" } else { "after your fall" }
-    return status.warning("You stop {reason}. Press Enter to go on anyway.")
-  }
+  if app.stop is some(stop) { return status.warning(stop_notice(stop.reason)) }
 
   walk = if app.game.outcome() is none { "arrows walk  Space waits  " } else { "" }
   extra = if app.game.outcome() is not none {
