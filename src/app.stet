@@ -6,6 +6,8 @@ import ./light
 import ./memory { Memory }
 import ./route
 
+part app_spec
+
 // Giving up a game in progress has to be confirmed, since q is beside W and A.
 pub type Mode = briefing(Page) | playing | looking_ahead(turns: Size) | quitting
 
@@ -130,27 +132,6 @@ fn App.insist(edit self) {
   if @reason_to_stop(action, may_be_held: false) is none { @go_ahead(action) }
 }
 
-// Once a step has made her fall, even one that took Enter, holding its key changes nothing more.
-// This is only for its claim, since a lemma can't call a method that edits.
-pub fn a_held_key_falls_once(start: App, action: Action, repeats: Size) -> Bool {
-  claim result
-
-  var held = start
-  held.act(action)
-  held.insist()
-  fallen = held.game
-  if fallen.injuries == start.game.injuries or fallen.report.injury != :fall { return true }
-
-  for _ in 0..repeats {
-    invariant held.game == fallen and held.last_action == action
-    invariant action is :walk(way) and held.fall_step == way
-
-    held.act(action)
-  }
-
-  held.game == fallen
-}
-
 fn App.go_ahead(edit self, action: Action) {
   @stop = none
   if @game.outcome() is none { @long_wait = none }
@@ -159,13 +140,6 @@ fn App.go_ahead(edit self, action: Action) {
   if @game.memory.time > time {
     @fall_step = if action is :walk(way) and @game.report.injury == :fall { way } else { none }
   }
-}
-
-// She remembers a step just if she fell on it, and until another turn passes.
-spec fn fall_step_after(before: App, action: Action, now: Game) -> Direction? {
-  if now.turns_left() == before.game.turns_left() { return before.fall_step }
-  :walk(way) = action else return none
-  if now.injuries > before.game.injuries and now.report.injury == :fall { way } else { none }
 }
 
 // Waits till the light changes where she stands, unless her time would run out by then. Each turn
@@ -240,27 +214,6 @@ pub fn App.wait_for_light(edit self) {
 
   @stop = none
   @long_wait = :passed(passed, @game.injuries > injuries)
-}
-
-spec fn after_waits(start: Game, turns: Int) -> Game {
-  if turns <= 0 { start } else { after_wait(after_waits(start, turns - 1)) }
-}
-
-// This is only for claims, but a spec function can't call a method that edits.
-fn after_wait(start: Game) -> Game {
-  var later = start
-  later.act(:wait)
-  later
-}
-
-// Whether this is a step into a dark cell where she remembers two or more layers of crust.
-spec fn is_onto_old_dam(map: Memory, from: Cell, action: Action) -> Bool {
-  action is :walk(direction) and any to: Cell {
-    grid.is_step(from, direction, to)
-      and not map.is_lit(to)
-      and map.sightings[to].ground is some(ground)
-      and ground.crust >= 2
-  }
 }
 
 pub fn App.is_under_way(self) -> Bool {
