@@ -1,6 +1,6 @@
 // The state of the program, and what the player can do to it.
 import ./briefing { Page }
-import ./game { Action, Game }
+import ./game { Action, Game, Report }
 import ./grid { Cell, Direction }
 import ./light
 import ./memory { Memory }
@@ -18,18 +18,15 @@ pub type Move = act(Action) | insist | wait_for_light
 pub data Stop { action: Action, reason: StopReason }
 pub type StopReason = heat | dam | fall
 
-// What came of a wait for dawn or dusk. The game's own report is only of the last turn.
-pub type LongWait = passed(turns: Size, is_burned: Bool) | no_time
-
 pub type App {
   pub readonly seed: Int,
   pub readonly game: Game,
+  pub readonly news: Report,  // of her latest step or wait, or of a whole t
   pub mode: Mode = :briefing(:rules),
   pub shows_pencil: Bool = false,
   pub readonly last_action: Action? = none,  // of the latest key that had one, played or not
   pub readonly stop: Stop? = none,  // of the latest key
   pub readonly fall_step: Direction? = none,  // of her latest turn, if she fell in it
-  pub readonly long_wait: LongWait? = none,  // until her next step or wait
   pub readonly follows_t: Bool = false,  // whether the latest key was t, played or not
   pub sent_time: Size? = none,  // of the latest turn whose map has gone to the terminal
   pub shown_time: Size? = none,  // of the latest that has then been there for a moment
@@ -41,7 +38,7 @@ pub fn random_seed() -> Int { Random.below(100_000) }
 
 pub fn App.new(seed: Int) -> App { App.with_game(seed, route.challenge(seed).game) }
 
-pub fn App.with_game(seed: Int, take game: Game) -> App { App { seed, game } }
+pub fn App.with_game(seed: Int, take game: Game) -> App { App { seed, news: game.report, game } }
 
 // Whether the screen has shown the present turn, with any warning of heat.
 pub fn App.is_shown(self) -> Bool { @shown_time == @game.memory.time }
@@ -106,6 +103,8 @@ fn App.act(edit self, action: Action) {
   claim @fall_step == fall_step_after(before, action, @game)
   claim if @stop is none { Game.act(action: action) called } else { @game == before.game }
   claim Game.act.calls.size <= 1
+  claim @news
+    == if @stop is none and before.game.outcome() is none { @game.report } else { before.news }
 
   reason = @reason_to_stop(action, may_be_held: @last_action == action)
   @last_action = action
@@ -134,9 +133,9 @@ fn App.insist(edit self) {
 
 fn App.go_ahead(edit self, action: Action) {
   @stop = none
-  if @game.outcome() is none { @long_wait = none }
-  time = @game.memory.time
+  (was_on, time) = (@game.outcome() is none, @game.memory.time)
   @game.act(action)
+  if was_on { @news = @game.report }
   if @game.memory.time > time {
     @fall_step = if action is :walk(way) and @game.report.injury == :fall { way } else { none }
   }
@@ -161,7 +160,9 @@ pub fn App.wait_for_light(edit self) {
   }
 
   claim if is_on { @game.turns_left() > 0 } else { @game == before.game }
-  claim if is_on and is_last_night { @game == before.game and @long_wait == :no_time }
+  claim if is_on and is_last_night {
+    @game == before.game and @news == Report { is_too_late: true }
+  }
 
   // At any other time, only heat underfoot or the game's end stops her early, and she's told how
   // many turns passed.
@@ -172,9 +173,8 @@ pub fn App.wait_for_light(edit self) {
   }
 
   claim if is_on and not is_last_night {
-    @long_wait is some(:passed(count, is_burned))
-      and count == @game.memory.time - start
-      and is_burned == (@game.injuries > before.game.injuries)
+    @news.turns_waited == @game.memory.time - start
+      and (@news.injury == :burn) == (@game.injuries > before.game.injuries)
   }
 
   // Only the first turn can hurt her, and only if its warning was shown and it isn't a repeat.
@@ -190,7 +190,7 @@ pub fn App.wait_for_light(edit self) {
   turns = light.turns_to_change(@game.position, @game.memory.time)
   if turns >= @game.turns_left() {
     @last_action = :wait
-    @long_wait = :no_time
+    @news = Report { is_too_late: true }
     return
   }
 
@@ -213,7 +213,13 @@ pub fn App.wait_for_light(edit self) {
   }
 
   @stop = none
-  @long_wait = :passed(passed, @game.injuries > injuries)
+
+  // The game's own report is left out on purpose. It's of just the last turn, which may be long
+  // after a burn, or if no turn passed, it's old news of the action before this.
+  @news = Report {
+    turns_waited: passed,
+    injury: if @game.injuries > injuries { :burn } else { none },
+  }
 }
 
 pub fn App.is_under_way(self) -> Bool {

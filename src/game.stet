@@ -33,8 +33,14 @@ pub type Outcome = escaped | too_hurt | out_of_time
 // What she feels: on how many sides a step would burn her, and whether staying would.
 pub data Heat { sides: Int, is_underfoot: Bool }
 
-// What came of her last action.
-pub data Report { is_blocked: Bool = false, injury: Injury? = none, found: Instrument? = none }
+// What came of one action, or of a whole wait for dawn or dusk.
+pub data Report {
+  is_blocked: Bool = false,
+  injury: Injury? = none,
+  found: Instrument? = none,
+  turns_waited: Size? = none,  // for dawn or dusk
+  is_too_late: Bool = false,   // to wait for dawn
+}
 
 // `crater` is private, so the screen can learn of it only through `memory` and `heat`, and the
 // `pencil` that follows from those.
@@ -46,7 +52,7 @@ pub type Game {
   pub readonly exit: Cell,
   pub readonly stations: List<Station>,  // the ones that she has yet to visit
   pub readonly injuries: Size = 0,
-  pub readonly report: Report = Report {},
+  pub readonly report: Report = Report {},  // of her last action
 }
   claim @memory.is_up_to_date(@crater) and @memory.is_dated()
   claim @injuries <= 3 and start_time <= @crater.time <= deadline

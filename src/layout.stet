@@ -77,7 +77,7 @@ fn draw_game(edit frame: Frame, app: App, palette: ColorSupport) {
 
   lines = [
     first_line,
-    status.news(app.game, shows_marks: layer != :flames, long_wait: app.long_wait),
+    status.news(app.game, app.news, shows_marks: layer != :flames),
     chart.legend(layer),
     key_help(app),
   ]

@@ -1,6 +1,5 @@
 // The lines of text above and below the map.
 import extra/tui { Run, Style }
-import ./app { LongWait }
 import ./crater
 import ./game { Game, Heat, Instrument, Outcome, Report }
 import ./light
@@ -75,11 +74,14 @@ pub fn heat_line(heat: Heat) -> List<Run> {
 }
 
 // What just happened, or else what she can and can't trust here.
-pub fn news(state: Game, shows_marks: Bool = false, long_wait: LongWait? = none) -> List<Run> {
-  var report = state.report, runs = List<Run>()
-  if long_wait is some(wait) {
-    runs.push(Run { text: wait_news(wait) })
-    report = Report { injury: if wait is :passed(_, true) { :burn } else { none } }
+pub fn news(state: Game, report: Report, shows_marks: Bool = false) -> List<Run> {
+  var runs = List<Run>()
+  if report.turns_waited is some(turns) {
+    runs.push(Run { text: "You wait {turns.with_noun("turn", "turns")}. " })
+  }
+
+  if report.is_too_late {
+    runs.push(Run { text: "There's no time to wait for dawn. " })
   }
 
   if report.is_blocked { runs.push(Run { text: "You can't go that way. " }) }
@@ -103,13 +105,6 @@ pub fn news(state: Game, shows_marks: Bool = false, long_wait: LongWait? = none)
   if not runs.is_empty() or state.outcome() is not none { return runs }
   is_lit = state.memory.is_lit(state.position)
   [Run { text: advice(is_lit, shows_marks, crater.turns_to_creep(state.memory.time)) }]
-}
-
-fn wait_news(wait: LongWait) -> Text {
-  match wait {
-    :passed(turns, _) => "You wait {turns.with_noun("turn", "turns")}. "
-    :no_time => "There's no time to wait for dawn. "
-  }
 }
 
 // If the sulfur has just crept, the odd turn in an age was a creep.

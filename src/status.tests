@@ -44,22 +44,26 @@ test "an instrument can be snatched from a flame, at the cost of a heart" {
   stations = [Station { instrument: :gas_sampler, cell: 1 }]
   var state = Game.new(Expedition { crater, start: 0, exit: 2, stations })
   state.act(:walk(:east))
-  expect plain(news(state)) == "Blue fire burns you! You pack the gas sampler. Now get out at X."
+  expect plain(news(state, state.report))
+    == "Blue fire burns you! You pack the gas sampler. Now get out at X."
   expect plain(kit(state)).ends_with("♥♥♡")
 }
 
 test "at the exit too soon, she's told why she can't leave" {
   stations = [Station { instrument: :camera, cell: 2 }]
   var state = Game.new(Expedition { crater: sketch(["555"]), start: 0, exit: 1, stations })
-  expect plain(news(state)).starts_with("The flames are a memory.")
+  expect plain(news(state, state.report)).starts_with("The flames are a memory.")
   state.act(:walk(:east))
-  expect plain(news(state)) == "Fetch every instrument first."
+  expect plain(news(state, state.report)) == "Fetch every instrument first."
 }
+
+const too_late = Report { is_too_late: true }
+const longest_wait = Report { turns_waited: 20, injury: :burn }
 
 test "after a long wait at the exit, she's still told why she can't leave, and the line fits" {
   stations = [Station { instrument: :camera, cell: 2 }]
   state = Game.new(Expedition { crater: sketch(["555"]), start: 0, exit: 0, stations })
-  line = plain(news(state, long_wait: each(LongWait.no_time, LongWait.passed(20, true))))
+  line = plain(news(state, each(too_late, longest_wait)))
   expect line.ends_with("Fetch every instrument first.") and line.char_count() <= 78
 }
 
@@ -75,16 +79,16 @@ test "on the walk out, the line is just as it would be with an instrument left t
     action: Action = if Direction.all.get(rng.below(8)) is some(way) { :walk(way) } else { :wait }
     done.act(action)
     busy.act(action)
-    for long_wait in [none, LongWait.no_time, LongWait.passed(20, true)] {
+    for long_wait in [none, too_late, longest_wait] {
       for shows_marks in [false, true] {
-        usual = plain(news(busy, shows_marks, long_wait))
+        usual = plain(news(busy, long_wait else busy.report, shows_marks))
         goal = if usual.contains("You pack") and done.outcome() is none {
           " Now get out at X."
         } else {
           ""
         }
 
-        expect plain(news(done, shows_marks, long_wait)) == usual + goal
+        expect plain(news(done, long_wait else done.report, shows_marks)) == usual + goal
       }
     }
   }
