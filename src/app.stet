@@ -45,6 +45,11 @@ pub fn App.is_shown(self) -> Bool { @shown_time == @game.memory.time }
 
 // Every key comes to either this or `skip`, and between them they keep track of what's a repeat.
 pub fn App.play(edit self, move: Move) {
+  // No move burns her until the turn has been shown.
+  claim if @game.injuries > old @game.injuries and @game.report.injury == :burn {
+    (old self).is_shown()
+  }
+
   match move {
     :act(action) => @act(action)
     :insist => @insist()
@@ -175,6 +180,8 @@ pub fn App.wait_for_light(edit self) {
   claim if is_on and not is_last_night {
     @news.turns_waited == @game.memory.time - start
       and (@news.injury == :burn) == (@game.injuries > before.game.injuries)
+      and @news.injury != :fall
+      and not (@news.is_blocked or @news.is_too_late or @news.found is not none)
   }
 
   // Only the first turn can hurt her, and only if its warning was shown and it isn't a repeat.
@@ -236,6 +243,8 @@ fn App.can_restart(self) -> Bool {
 
 // Starts again with no briefing, on this crater or else a random one, if that's allowed.
 pub fn App.restart(edit self, seed: Int?) {
+  claim self == old self or @game.injuries == 0
+
   if not @can_restart() { return }
   self = App {
     ..App.new(seed else random_seed()),
