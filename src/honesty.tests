@@ -13,7 +13,7 @@ import ./timing
 import ./view
 import ./xterm { Silence }
 
-with timing.Receipts = Silence {}
+with timing.Confirmations = Silence {}
 
 // What a player reads in one cell of the map.
 data Reading { symbol: Char, age: Int, is_lit: Bool, is_underlined: Bool, shade: Shade }

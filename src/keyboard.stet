@@ -31,33 +31,53 @@ pub fn Keyboard.new() -> Keyboard { Keyboard {} }
 pub fn Keyboard.push(edit self, bytes: [u8], now: MonotonicTime) -> Input {
   var input = Input {}
   for byte in bytes {
-    before = @front.take()
-    if before is some(front) and front.is_continued_by(byte) {
-      @front = Front { ..front, bytes: front.bytes + [byte], arrival: now }
-    } else if before is some(front) and front.bytes.size > 1 and byte is '@'..='~' {
-      sequence = front.bytes + [byte]
-      if answer_in(sequence) is some(answer) {
-        input.answers.push(answer)
-        @front = @interrupted.take()
-      } else {
-        input.keys += sequence
+    match @front.take() {
+      some(front) if front.is_continued_by(byte) => @front = Front {
+        ..front,
+        bytes: front.bytes + [byte],
+        arrival: now,
       }
-    } else {
-      if before is some(front) { input.keys += front.keys_ahead_of(now) }
-      @interrupted = before.map(front => Front { ..front, has_escaped: true })
-      if byte == escape {
-        @front = Front { bytes: [byte], arrival: now }
-      } else {
-        input.keys.push(byte)
-      }
+      some(front) if front.is_ended_by(byte) => @finish(front.bytes + [byte], edit input)
+      unfinished => @start_afresh(unfinished, byte, now, edit input)
     }
   }
 
   input
 }
 
+// For the [ or O after an Escape, and then the digits and semicolons, as in an answer's "24;80".
 fn Front.is_continued_by(self, byte: u8) -> Bool {
   if @bytes.size == 1 { byte is '[' | 'O' } else { byte is '0'..='9' | ';' }
+}
+
+// For the last byte of a sequence, such as the A of Up or the R of an answer.
+fn Front.is_ended_by(self, byte: u8) -> Bool { @bytes.size > 1 and byte is '@'..='~' }
+
+// A whole sequence is either an answer, after which any key that it interrupted goes on, or a key.
+fn Keyboard.finish(edit self, sequence: [u8], edit input: Input) {
+  if answer_in(sequence) is some(answer) {
+    input.answers.push(answer)
+    @front = @interrupted.take()
+  } else {
+    input.keys += sequence
+  }
+}
+
+// For a plain key, or the Escape that begins a sequence. Either breaks off an `unfinished` one.
+fn Keyboard.start_afresh(
+  edit self,
+  unfinished: Front?,
+  byte: u8,
+  now: MonotonicTime,
+  edit input: Input,
+) {
+  if unfinished is some(front) { input.keys += front.keys_ahead_of(now) }
+  @interrupted = unfinished.map(front => Front { ..front, has_escaped: true })
+  if byte == escape {
+    @front = Front { bytes: [byte], arrival: now }
+  } else {
+    input.keys.push(byte)
+  }
 }
 
 fn Front.may_be_escape(self) -> Bool { @bytes.size == 1 and not @has_escaped }

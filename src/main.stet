@@ -7,7 +7,7 @@ import screen_io { ScreenIo }
 import terminal
 import extra/term_ui as ui
 import ./app { App }
-import ./link { Exchange, Link }
+import ./link { AnswerFilter, CursorRequests, RequestTracker }
 import ./timing
 import ./view
 
@@ -25,9 +25,11 @@ const time_to_stop = 5s
 fn run_on_screen(edit app: App) -> ui.Ending {
   palette = terminal.palette(:output)
   (ending, received) = terminal.full_screen(time_to_stop, screen => with ScreenIo = screen.io() {
-    with link.Line = Exchange(), timing.Receipts = Link {}, ScreenIo = Link {} {
+    with link.SharedTracker = RequestTracker(),
+        timing.Confirmations = CursorRequests {},
+        ScreenIo = AnswerFilter {} {
       // This goes first, so that its answer is ahead of any key that she presses at the briefing.
-      link.ask(:first_time)
+      link.ask(:confirmation)
       first_asked = Clock.monotonic()
       outcome = ui.run(
         edit app,
@@ -37,7 +39,12 @@ fn run_on_screen(edit app: App) -> ui.Ending {
         },
       )
 
-      if outcome is :quit { link.take_all_answers(first_asked) } else { link.take_prompt_answers() }
+      if outcome is :quit {
+        link.wait_for_answers_at_quit(first_asked)
+      } else {
+        link.wait_briefly_for_answers()
+      }
+
       outcome
     }
   })

@@ -5,10 +5,10 @@ import ./game { Action, Expedition, Game, Station }
 import ./grid
 import ./route
 import ./sketches { at, sketch, spurt }
-import ./timing { Receipts }
+import ./timing { Confirmations }
 import ./xterm { Silence }
 
-with Receipts = Silence {}
+with Confirmations = Silence {}
 
 type Player { app: App, session: ui.Session }
 

@@ -2,7 +2,7 @@
 import tasks
 import extra/tui
 import server/scenarios { HostProcess, start_command }
-import ./timing { Delivery, Receipts }
+import ./timing { Delivery, Confirmations }
 
 const tick = 10ms
 
@@ -65,7 +65,7 @@ pub fn Xterm.press(edit self, keys: Str, pause: Duration = 500ms) {
 // For a ui.Session, which stands for a terminal that never answers.
 pub data Silence {}
 
-pub Silence is Receipts {
+pub Silence is Confirmations {
   fn ask(self) {}
 
   fn delivery(self) -> Delivery { :never_answered }
