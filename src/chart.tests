@@ -110,10 +110,10 @@ test "the legend names each symbol" {
     == "▲ flame ▴ guttering ! tracked ? maybe → downhill ⇒ dam Ω vent ₁₂ age p pencil"
 }
 
-// The style that a terminal with these colors gives this look.
-fn as_shown(paints: Look, palette: ColorSupport) -> Style {
+// The style that a terminal with these colors gives this pair.
+fn as_shown(pair: ColorPair, palette: ColorSupport) -> Style {
   var pane = tui.Pane.new(2, 1, 0)
-  _ = pane.push(tui.format_runs([Run { text: "x", style: paints.style() }], palette))
+  _ = pane.push(tui.format_runs([Run { text: "x", style: pair.style() }], palette))
   style_of(pane.row(0), "x")
 }
 
@@ -121,11 +121,11 @@ test "in any palette, a mark has neither color of any flame, and differs by day 
   palette: ColorSupport = each(:ansi16, :ansi256, :true_color)
   mark = each(Mark.all)
   (by_day, by_night) =
-    (as_shown(mark_look(mark, true), palette), as_shown(mark_look(mark, false), palette))
+    (as_shown(mark_colors(mark, true), palette), as_shown(mark_colors(mark, false), palette))
   expect by_day.background != by_night.background
 
-  paints = flame_look(each(:burning, :guttering), each(true, false)) else panic("it's a flame")
-  flame = as_shown(paints, palette)
+  pair = flame_colors(each(:burning, :guttering), each(true, false)) else panic("it's a flame")
+  flame = as_shown(pair, palette)
   for style in [by_day, by_night] {
     expect style.color != flame.color and style.background != flame.background
   }

@@ -12,12 +12,12 @@ pub const max_injuries = 3
 pub const start_time = light.cycle_turns + 4
 pub const deadline = (days + 1) * light.cycle_turns
 
-pub table Instrument | mark: Str | title: Str {
-  seismometer        | "S"       | "seismometer"
-  thermocouple       | "T"       | "thermocouple"
-  gas_sampler        | "G"       | "gas sampler"
-  magnetometer       | "M"       | "magnetometer"
-  camera             | "C"       | "camera"
+pub table Instrument | letter: Str | title: Str {
+  seismometer        | "S"         | "seismometer"
+  thermocouple       | "T"         | "thermocouple"
+  gas_sampler        | "G"         | "gas sampler"
+  magnetometer       | "M"         | "magnetometer"
+  camera             | "C"         | "camera"
 }
 
 pub data Station { instrument: Instrument, cell: Cell }

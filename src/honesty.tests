@@ -187,13 +187,13 @@ fn Player.check_pencil(edit self, models: [Model], tally: Tally, turns: Int, pla
   expect @app.game == game
 }
 
-// The model's own account of her trip. `marks` has the instruments that are left.
-data Trip { time: Int, here: Place, exit: Place, marks: Map<Place, Char>, injuries: Int = 0 }
+// The model's own account of her trip. `letters` has the instruments that are left.
+data Trip { time: Int, here: Place, exit: Place, letters: Map<Place, Char>, injuries: Int = 0 }
 
 // The words that end the game, or none while it goes on.
 fn Trip.ending(self) -> Text? {
   if @injuries == 3 { return "You're too hurt" }
-  if @marks.is_empty() and @here == @exit { return "You're out" }
+  if @letters.is_empty() and @here == @exit { return "You're out" }
   if @time == 180 { "The fifth dawn" } else { none }
 }
 
@@ -204,14 +204,18 @@ fn check_trip(models: [Model], trip: Trip, screen: Screen) {
     } else if place == trip.exit {
       'X'
     } else {
-      trip.marks.get(place)
+      trip.letters.get(place)
     }
 
-    expect if landmark is some(mark) { seen.symbol == mark } else { not is_landmark(seen.symbol) }
+    expect if landmark is some(letter) {
+      seen.symbol == letter
+    } else {
+      not is_landmark(seen.symbol)
+    }
   }
 
-  left = trip.marks.values()
-  kit = "STGMC".char_list().map(mark => if left.has(mark) { "{mark}" } else { "✓" }).join(" ")
+  left = trip.letters.values()
+  kit = "STGMC".char_list().map(letter => if left.has(letter) { "{letter}" } else { "✓" }).join(" ")
   hearts = ["♥♥♥", "♥♥♡", "♥♡♡", "♡♡♡"][trip.injuries]
   turns = (180 - trip.time).with_noun("turn", "turns")
   wait = if creeps(models, trip.time) { 1 } else { 2 }
@@ -275,7 +279,7 @@ fn check_long_wait(app: App, models: [Model], start: Trip, is_repeat: Bool, befo
       trip.injuries += 1
     }
 
-    _ = trip.marks.swap_remove(trip.here)
+    _ = trip.letters.swap_remove(trip.here)
     trip.time += 1
   }
 
@@ -301,9 +305,9 @@ fn wander(edit rng: Rng, expedition: Expedition) -> List<Text> {
     time: 40,
     here: place_of(expedition.start),
     exit: place_of(expedition.exit),
-    marks: Map.of(
+    letters: Map.of(
       expedition.stations,
-      station => (place_of(station.cell), station.instrument.mark.char_list()[0]),
+      station => (place_of(station.cell), station.instrument.letter.char_list()[0]),
     ),
   }
 
@@ -354,7 +358,7 @@ fn wander(edit rng: Rng, expedition: Expedition) -> List<Text> {
     falls = is_dark_dam and to != here and not is_burned
     remembered = models[trip.time - screen.map[to].age].layers.get(to) else 0
     is_mapped_dam = to != here and not screen.map[to].is_lit and remembered >= 2
-    is_found = trip.marks.swap_remove(to) is not none
+    is_found = trip.letters.swap_remove(to) is not none
     (trip.time, trip.here) = (trip.time + 1, to)
     tally.watch(models)
     tally.feel(models, to)

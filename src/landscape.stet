@@ -5,6 +5,16 @@ import ./crater { Crater, Terrain, Vent }
 import ./game { Expedition, Instrument, Station }
 import ./grid { Cell, cell_count }
 
+// The bowl's floor is this high under the lake, and rises by this much over a distance of 1.
+const floor_height = 300
+const rise = 55
+
+// Half of all rock is below about `usual_height`, and 19 cells in 20 are between the other two,
+// from just under the lake's shore up to the rim. The map's shades follow these.
+pub const usual_low = floor_height + 5
+pub const usual_height = floor_height + 40
+pub const usual_high = floor_height + rise + 10
+
 const hill_count = 18
 const middle_row = grid.rows / 2
 const start: Cell = middle_row * grid.columns
@@ -60,8 +70,9 @@ fn shape_terrain(edit rng: Rng) -> [Terrain; cell_count] {
     relief = hills.sum(hill => hill.height_at(place)) + spread(edit rng, 1.5)
     from_lake = place.distance(lake)
 
-    // The base height is more than all the basins together can take away.
-    height = (300.0 + 55.0 * from_lake + relief).to_int(0, 1000) else panic("hills are low")
+    // The floor is higher than all the basins together can take away.
+    bowl = F64(floor_height) + F64(rise) * from_lake
+    height = (bowl + relief).to_int(0, 1000) else panic("hills are low")
     terrain[cell] = if from_lake + relief / 150.0 < 0.2 { :lake } else { :rock(u16(height)) }
   }
 

@@ -11,8 +11,12 @@ pub fn at(x: Int, y: Int) -> Cell { grid.cell_at(x, y) else panic("that's off th
 pub fn sketch(lines: [Str], take vents: List<Vent> = []) -> Crater {
   var terrain: [Terrain; cell_count] = [:outside; cell_count]
   for y, line in lines {
-    for x, mark in line.bytes {
-      terrain[at(x, y)] = if mark.to_digit(10) is some(height) { :rock(u16(height)) } else { :lake }
+    for x, symbol in line.bytes {
+      terrain[at(x, y)] = if symbol.to_digit(10) is some(height) {
+        :rock(u16(height))
+      } else {
+        :lake
+      }
     }
   }
 

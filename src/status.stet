@@ -46,7 +46,7 @@ pub fn kit(state: Game) -> List<Run> {
   instruments = Instrument.all.map(instrument => {
     is_out = state.stations.any(station => station.instrument == instrument)
     if is_out {
-      Run { text: "{instrument.mark} ", style: orange }
+      Run { text: "{instrument.letter} ", style: orange }
     } else {
       Run { text: "✓ ", style: green }
     }
