@@ -1,15 +1,12 @@
-import ./game { Expedition, Station }
 import ./light
 import ./route
-import ./sketches { at, sketch, spurt }
+import ./sketches { at, game_in, spurt, wait }
 
 // The top row of the map, after she has waited so long.
 fn top_row(turns: Int) -> Text {
   vents = [spurt(0, warmth: 20), spurt(5, warmth: 0, pours: 2)]
-  stations = [Station { instrument: :camera, cell: 8 }]
-  crater = sketch(["987691~555"], vents)
-  var game = Game.new(Expedition { crater, start: 7, exit: at(9, 0), stations })
-  for _ in 0..turns { game.act(:wait) }
+  var game = game_in(["987691~555"], vents, start: 7, camera: 8, exit: 9)
+  wait(edit game, turns)
 
   var frame = Frame.new((width, grid.rows))
   draw(edit frame, 0, 0, game, :true_color)
@@ -53,11 +50,9 @@ test "no symbol or age vanishes into its background, however few colors there ar
 }
 
 test "with no colors, day is told from night, and an instrument in a flame is underlined" {
-  crater = sketch(["555"], [spurt(1, warmth: 99)])
-  stations = [Station { instrument: :camera, cell: 1 }]
-  var game = Game.new(Expedition { crater, start: 0, exit: 2, stations })
+  var game = game_in(["555"], [spurt(1, warmth: 99)], camera: 1, exit: 2)
   expect on_terminal(game, :no_color)[0].any(run => run.style.reverse)
-  for _ in 0..20 { game.act(:wait) }
+  wait(edit game, 20)
 
   night = on_terminal(game, :no_color)[0]
   expect night.filter(run => run.style.reverse).map(run => run.text) == ["@", "C", "X"]
@@ -67,7 +62,7 @@ test "with no colors, day is told from night, and an instrument in a flame is un
 test "by day, a dam shows even where she remembers a flame" {
   palette: ColorSupport = each(:no_color, :ansi16, :true_color)
   var game = route.challenge(1).game
-  for _ in 0..17 { game.act(:wait) }
+  wait(edit game, 17)
 
   seen = game.memory.sightings[at(7, 7)]
   expect game.memory.is_lit(at(7, 7)) and seen.flame != :absent and (seen.ground?.crust else 0) >= 2
@@ -87,11 +82,9 @@ fn style_of(runs: [Run], symbol: Str) -> Style {
 
 test "a live flame and a remembered one differ in any palette, and match the legend" {
   palette: ColorSupport = each(:ansi16, :ansi256, :true_color)
-  crater = sketch(["55555"], [spurt(2, warmth: 99)])
-  stations = [Station { instrument: :camera, cell: 4 }]
-  var game = Game.new(Expedition { crater, start: 0, exit: 3, stations })
+  var game = game_in(["55555"], [spurt(2, warmth: 99)], camera: 4, exit: 3)
   remembered = style_of(on_terminal(game, palette)[0], "◇")
-  for _ in 0..20 { game.act(:wait) }
+  wait(edit game, 20)
 
   live = style_of(on_terminal(game, palette)[0], "▲")
   expect live.color != remembered.color

@@ -1,18 +1,8 @@
 import ./crater { Vent }
-import ./sketches { at, sketch, spurt }
+import ./sketches { at, game_in, late_spurt, spurt, wait }
 
 const east = Action.walk(:east)
 const west = Action.walk(:west)
-
-// She starts in the top-left corner, where it's lit for her first 15 turns, and then dark for 16.
-fn game_in(lines: [Str], take vents: List<Vent> = [], start: Cell = 0) -> Game {
-  stations = [Station { instrument: :camera, cell: at(0, 1) }]
-  Game.new(Expedition { crater: sketch(lines, vents), start, exit: at(1, 1), stations })
-}
-
-fn Game.wait(edit self, turns: Int) {
-  for _ in 0..turns { @act(:wait) }
-}
 
 fn endless(cell: Cell, warmth: u8) -> Vent {
   Vent { cell, warmth, pours: 1, rests: 0, head_start: 0 }
@@ -37,9 +27,9 @@ test "the lake and the wall stop her, and cost no time" {
 
 test "time runs out after 140 turns, and then nothing changes" {
   var game = game_in(["55"])
-  game.wait(139)
+  wait(edit game, 139)
   expect game.outcome() is none
-  game.wait(1)
+  wait(edit game, 1)
   ended = game
   game.act(east)
   expect game.outcome() == :out_of_time and game == ended
@@ -47,7 +37,7 @@ test "time runs out after 140 turns, and then nothing changes" {
 
 test "she can escape on the very last turn" {
   var game = game_in(["55", "55"])
-  game.wait(138)
+  wait(edit game, 138)
   game.act(:walk(:south))
   game.act(east)
   expect game.outcome() == :escaped
@@ -60,19 +50,17 @@ test "she feels a flame one step away, and three burns end the game" {
   expect game.heat() == Heat { sides: 1, is_underfoot: false } and game.injuries == 0
   game.act(east)
   expect game.report.injury == :burn and game.injuries == 1
-  game.wait(2)
+  wait(edit game, 2)
   expect game.outcome() == :too_hurt
 }
 
 test "she feels a flame that's about to creep beside her, and then under her" {
-  // The blob is poured at time 42, and reaches the third cell at 46.
-  vent = Vent { cell: 0, warmth: 9, pours: 1, rests: 99, head_start: 79 }
-  var game = game_in(["9876"], [vent], start: 2)
-  game.wait(2)
+  var game = game_in(["9876"], [late_spurt], start: 2)
+  wait(edit game, 2)
   expect not game.heat().is_felt()
-  game.wait(1)
+  wait(edit game, 1)
   expect game.heat() == Heat { sides: 1, is_underfoot: false }
-  game.wait(2)
+  wait(edit game, 2)
   expect game.heat() == Heat { sides: 1, is_underfoot: true } and game.injuries == 0
 
   // She can't slip through the flame by trading places with it.
@@ -83,7 +71,7 @@ test "she feels a flame that's about to creep beside her, and then under her" {
 test "she climbs a dam by day, can rest on it by night, and falls if she steps onto it then" {
   var game = game_in(["55"], [spurt(1, warmth: 0, pours: 2)])
   game.act(east)
-  game.wait(20)
+  wait(edit game, 20)
   game.act(west)
   expect game.injuries == 0 and not game.memory.is_lit(1)
   game.act(east)
@@ -92,7 +80,7 @@ test "she climbs a dam by day, can rest on it by night, and falls if she steps o
 
 test "a dam is safe for just as long as she can see it" {
   var game = game_in(["55"], [spurt(1, warmth: 0, pours: 2)])
-  game.wait(each(0..40))
+  wait(edit game, each(0..40))
   was_lit = game.memory.is_lit(1)
   game.act(east)
   expect game.injuries == if was_lit { 0 } else { 1 }
@@ -100,7 +88,7 @@ test "a dam is safe for just as long as she can see it" {
 
 test "one layer of crust is safe in the dark" {
   var game = game_in(["55"], [spurt(1, warmth: 0)])
-  game.wait(20)
+  wait(edit game, 20)
   game.act(east)
   expect game.injuries == 0
 }
@@ -109,7 +97,7 @@ test "a third injury loses the game, even as she reaches the exit with every ins
   var game = game_in(["55", "55"], [endless(at(0, 1), warmth: 0), endless(at(1, 1), warmth: 0)])
   game.act(:walk(:south))
   stays = each(0, 1)
-  game.wait(stays)
+  wait(edit game, stays)
   game.act(east)
   expect game.position == game.exit and game.stations.is_empty() and game.injuries == 2 + stays
   expect game.outcome() == if stays == 0 { Outcome.escaped } else { :too_hurt }
@@ -117,7 +105,7 @@ test "a third injury loses the game, even as she reaches the exit with every ins
 
 test "a burning dam in the dark is one injury, and not two" {
   var game = game_in(["55"], [endless(1, warmth: 0)])
-  game.wait(20)
+  wait(edit game, 20)
   expect game.crater.is_dam(1) and not game.memory.is_lit(1) and game.injuries == 0
   game.act(east)
   expect game.report.injury == :burn and game.injuries == 1

@@ -1,41 +1,35 @@
 import ./crater { Vent }
-import ./game { Expedition, Game, Station }
-import ./sketches { at, sketch, spurt }
+import ./game { Game }
+import ./sketches { at, game_in, spurt, wait }
 
-// The top-left cells are dark from time 21 or 22, and lit from 37 or 38. She sets out at 40.
-fn game_in(lines: [Str], take vents: List<Vent>, start: Cell = at(0, 5)) -> Game {
-  stations = [Station { instrument: :camera, cell: at(1, 5) }]
-  Game.new(Expedition { crater: sketch(lines, vents), start, exit: at(2, 5), stations })
-}
-
-fn Game.wait(edit self, turns: Int) {
-  for _ in 0..turns { @act(:wait) }
-}
+// From here she feels nothing of the top row. Its first cells are dark from time 21 or 22, and lit
+// from 37 or 38. She sets out at 40.
+const afar = at(0, 5)
 
 fn Game.top_marks(self, count: Size) -> Text {
   @pencil.marks[..count].map(mark => mark?.symbol else "-").join("")
 }
 
 test "by day a vent gets a ? at each creep, pouring or not, and the marks creep downhill" {
-  var game = game_in(["98765"], [spurt(0, warmth: 0)])
+  var game = game_in(["98765"], [spurt(0, warmth: 0)], start: afar)
   expect game.top_marks(5) == "??---"
-  game.wait(1)
+  wait(edit game, 1)
   expect game.top_marks(5) == "??---"
-  game.wait(1)
+  wait(edit game, 1)
   expect game.top_marks(5) == "???--"
 }
 
 test "a ! outlasts its flame and any ? that meets it, until darkness shows the truth" {
   // The flame lies in the hollow until time 44, and its crust doesn't fill it.
-  var game = game_in(["98761"], [spurt(0, warmth: 20)])
-  game.wait(16)
+  var game = game_in(["98761"], [spurt(0, warmth: 20)], start: afar)
+  wait(edit game, 16)
   expect game.top_marks(5) == "????!"
-  game.wait(4)
+  wait(edit game, 4)
   expect game.top_marks(5) == "-----"
 }
 
 test "a ! on a vent isn't replaced by a ?" {
-  expect game_in(["5"], [spurt(0, warmth: 99)]).top_marks(1) == "!"
+  expect game_in(["5"], [spurt(0, warmth: 99)], start: afar).top_marks(1) == "!"
 }
 
 test "cool air rubs out her cell and its neighbors, from the opening position on" {
@@ -58,12 +52,12 @@ test "a hot side keeps the marks on every side, and only heat underfoot keeps he
 test "a vent that pours unseen and unfelt leaves the same marks as one that doesn't" {
   // This one pours at time 42, and its blob is still alight at dusk.
   late = Vent { cell: 0, warmth: 99, pours: 1, rests: 200, head_start: 180 }
-  var pouring = game_in(["98765"], [late])
-  var idle = game_in(["98765"], [Vent { ..late, head_start: 1 }])
+  var pouring = game_in(["98765"], [late], start: afar)
+  var idle = game_in(["98765"], [Vent { ..late, head_start: 1 }], start: afar)
   for _ in 0..19 {
     expect pouring.memory == idle.memory and pouring.pencil == idle.pencil
-    pouring.wait(1)
-    idle.wait(1)
+    wait(edit pouring, 1)
+    wait(edit idle, 1)
   }
 
   expect pouring.top_marks(5) == "----!" and idle.top_marks(5) == "-----"
@@ -71,7 +65,7 @@ test "a vent that pours unseen and unfelt leaves the same marks as one that does
 
 test "a blocked step leaves the marks alone" {
   var game = game_in(["98765"], [spurt(0, warmth: 0)], start: 4)
-  game.wait(1)
+  wait(edit game, 1)
   before = game.pencil
   game.act(:walk(:north))
   expect game.pencil == before

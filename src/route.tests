@@ -1,10 +1,8 @@
 import ./crater { Vent }
-import ./game { Station }
-import ./sketches { at, sketch, spurt }
+import ./sketches { camera_trip, sketch, spurt }
 
 fn corridor(take vents: List<Vent>) -> Expedition {
-  stations = [Station { instrument: :camera, cell: 0 }]
-  Expedition { crater: sketch(["55555"], vents), start: 1, exit: 4, stations }
+  camera_trip(sketch(["55555"], vents), start: 1, camera: 0, exit: 4)
 }
 
 test "the route goes back for an instrument" {

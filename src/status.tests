@@ -1,7 +1,7 @@
 import random
 import ./game { Action, Expedition, Station }
 import ./grid { Direction }
-import ./sketches { at, sketch, spurt }
+import ./sketches { at, game_in, sketch, spurt }
 
 fn plain(runs: [Run]) -> Text { runs.map(run => run.text).join("").trim() }
 
@@ -21,9 +21,8 @@ test "heat knows nothing of dams, so its line only says what will burn her" {
 test "the top row counts down to each change of light that comes while the game is on, and no other" {
   // Between them, these cells get dawn at every time that any does.
   start = if each(true, false) { at(3 * each(0..9), 9) } else { at(25, each(0, 2)) }
-  crater = sketch(List.filled(19, "5".repeat(26)).map(line => line[..]))
-  stations = [Station { instrument: :camera, cell: 1 }]
-  var state = Game.new(Expedition { crater, start, exit: 0, stations })
+  level = List.filled(19, "5".repeat(26))
+  var state = game_in(level.map(line => line[..]), start: start, camera: 1, exit: 0)
   var rows = List<(Bool, Text)>()
   while state.outcome() is none {
     rows.push((state.memory.is_lit(start), plain(clock(state))))
@@ -50,8 +49,7 @@ test "an instrument can be snatched from a flame, at the cost of a heart" {
 }
 
 test "at the exit too soon, she's told why she can't leave" {
-  stations = [Station { instrument: :camera, cell: 2 }]
-  var state = Game.new(Expedition { crater: sketch(["555"]), start: 0, exit: 1, stations })
+  var state = game_in(["555"], camera: 2, exit: 1)
   expect plain(news(state, state.report)).starts_with("The flames are a memory.")
   state.act(:walk(:east))
   expect plain(news(state, state.report)) == "Fetch every instrument first."
@@ -61,8 +59,7 @@ const too_late = Report { is_too_late: true }
 const longest_wait = Report { turns_waited: 20, injury: :burn }
 
 test "after a long wait at the exit, she's still told why she can't leave, and the line fits" {
-  stations = [Station { instrument: :camera, cell: 2 }]
-  state = Game.new(Expedition { crater: sketch(["555"]), start: 0, exit: 0, stations })
+  state = game_in(["555"], camera: 2, exit: 0)
   line = plain(news(state, each(too_late, longest_wait)))
   expect line.ends_with("Fetch every instrument first.") and line.char_count() <= 78
 }

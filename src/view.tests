@@ -1,10 +1,10 @@
 // A Session runs the view with no terminal.
 import random
 import ./crater { Vent }
-import ./game { Action, Expedition, Game, Station }
+import ./game { Action, Game }
 import ./grid
 import ./route
-import ./sketches { at, sketch, spurt }
+import ./sketches { at, game_in, late_spurt, spurt }
 import ./timing { Confirmations }
 import ./xterm { Silence }
 
@@ -329,12 +329,8 @@ test "the warning doesn't send her onto a dam in the dark" {
 }
 
 test "a held Space waits through heat at her side, and stops at heat underfoot" {
-  // The blob is poured at time 42, and reaches her at 46.
-  vent = Vent { cell: 0, warmth: 9, pours: 1, rests: 99, head_start: 79 }
-  stations = [Station { instrument: :camera, cell: 3 }]
-  game = Game.new(Expedition { crater: sketch(["98765"], [vent]), start: 2, exit: 4, stations })
-  var player = Player { app: App.with_game(0, game), session: ui.Session.new((80, 24)) }
-  _ = player.press("\r ")
+  var player = in_a_flames_path()
+  _ = player.press(" ")
   text = player.keep_holding(" ", 500ms)
   expect text.contains("HEAT UNDERFOOT") and text.contains("135 turns left")
   expect player.app.game.injuries == 0
@@ -367,9 +363,7 @@ data Burst { pause_ms: u8, window: Window, taps: List<Tap> }
 // She's in cool air in the middle of a square, with a flame in each corner. The game is under way.
 fn among_flames() -> Player {
   vents = [at(0, 0), at(2, 0), at(0, 2), at(2, 2)].map(cell => spurt(cell, warmth: 200))
-  crater = sketch(["555~55", "555", "555"], vents)
-  stations = [Station { instrument: :camera, cell: 4 }]
-  game = Game.new(Expedition { crater, start: at(1, 1), exit: 5, stations })
+  game = game_in(["555~55", "555", "555"], vents, start: at(1, 1), camera: 4, exit: 5)
   var player = Player { app: App.with_game(0, game), session: ui.Session.new((80, 24)) }
   expect player.press("\r ").contains("Cool air")
   player
@@ -432,8 +426,7 @@ test "a held key stops at a dam under a letter or a flame, and the heat's line c
   // The vent's first blobs made a dam there. It may still be pouring.
   (rests, line) = each((250, "You stop short of a dam."), (0, "You flinch from the heat."))
   vent = Vent { ..spurt(2, warmth: 0, pours: 2), rests: u8(rests) }
-  stations = [Station { instrument: :camera, cell: each(2, 3) }]
-  game = Game.new(Expedition { crater: sketch(["55555"], [vent]), start: 0, exit: 4, stations })
+  game = game_in(["55555"], [vent], camera: each(2, 3), exit: 4)
   var player = Player { app: App.with_game(0, game), session: ui.Session.new((80, 24)) }
   _ = player.press("\r" + " ".repeat(20) + "d")
   expect player.keep_holding("d", 500ms).contains(line)
@@ -446,9 +439,7 @@ test "a held key stops at a dam under a letter or a flame, and the heat's line c
 fn among_new_dams() -> Player {
   cells = [at(1, 0), at(2, 0), at(3, 0), at(0, 1), at(1, 1), at(2, 1), at(0, 2), at(1, 2)]
   vents = cells.map(cell => Vent { cell, warmth: 0, pours: 2, rests: 98, head_start: 70 })
-  crater = sketch(["5555~55", "555", "55"], vents)
-  stations = [Station { instrument: :camera, cell: 5 }]
-  game = Game.new(Expedition { crater, start: 0, exit: 6, stations })
+  game = game_in(["5555~55", "555", "55"], vents, camera: 5, exit: 6)
   var player = Player { app: App.with_game(0, game), session: ui.Session.new((80, 24)) }
   expect player.press("\r" + " \r".repeat(25)).contains("Cool air")
   player
@@ -641,10 +632,7 @@ test "t does nothing once the game is over, or in a small window" {
 
 // One blob creeps toward her. It's underfoot with 135, 134 and 133 turns left, and dusk is at 122.
 fn in_a_flames_path() -> Player {
-  vent = Vent { cell: 0, warmth: 9, pours: 1, rests: 99, head_start: 79 }
-  stations = [Station { instrument: :camera, cell: 3 }]
-  crater = sketch(["98765", "~~9"], [vent])
-  game = Game.new(Expedition { crater, start: 2, exit: 4, stations })
+  game = game_in(["98765", "~~9"], [late_spurt], start: 2, camera: 3, exit: 4)
   var player = Player { app: App.with_game(0, game), session: ui.Session.new((80, 24)) }
   _ = player.press("\r")
   player
