@@ -1,19 +1,13 @@
 // Wanders through whole games by pressing keys, and checks all that the player's screen says
 // against the model.
-import colors { ColorSupport }
 import random { Rng }
-import extra/term_ui as ui
 import extra/tui { Color, Frame, Style }
 import ./app { App }
 import ./game { Expedition, Game }
 import ./model { Model, Place, history, place_of, steps }
+import ./player { Player }
 import ./sketches { generated }
 import ./tally { Tally }
-import ./timing
-import ./view
-import ./xterm { Silence }
-
-with timing.Confirmations = Silence {}
 
 // What a player reads in one cell of the map.
 data Reading { symbol: Char, age: Int, is_lit: Bool, is_underlined: Bool, shade: Shade }
@@ -39,15 +33,6 @@ fn shade_of(color: Color) -> Shade {
 }
 
 data Screen { top_line: Text, map: Map<Place, Reading>, warning: Text, news: Text, help: Text }
-
-type Player { app: App, session: ui.Session }
-
-fn Player.render(edit self, palette: ColorSupport) -> Frame {
-  edit state = @app
-  @session.render((edit provider) => with ui.View = edit provider {
-    view.show(edit state, palette)
-  })
-}
 
 // The three characters of each place on the map, with their styles.
 fn glyphs_by_place(frame: Frame, rock: [Place]) -> Map<Place, List<(Char, Style)>> {
@@ -266,7 +251,7 @@ fn check_advice(models: [Model], time: Int, screen: Screen) {
 
 // Presses t in a copy of her game, whose screen is `before`, and returns the name of what happened.
 fn check_long_wait(app: App, models: [Model], start: Trip, is_repeat: Bool, before: Screen) -> Str {
-  var player = Player { app, session: ui.Session.new((80, 24)) }, trip = start
+  var player = Player.resuming(app), trip = start
   player.session.send_keys("t")
   screen = player.read_screen(models[0].rock.keys())
 
@@ -311,11 +296,7 @@ fn wander(edit rng: Rng, expedition: Expedition) -> List<Text> {
     ),
   }
 
-  var player = Player {
-    app: App.with_game(0, Game.new(expedition)),
-    session: ui.Session.new((80, 24)),
-  }
-
+  var player = Player.with_game(Game.new(expedition))
   player.session.send_keys("\r")
   var screen = player.read_screen(rock), met = List<Text>(), last_choice: Int? = none
   var tally = Tally(models, trip.here), has_fallen = false

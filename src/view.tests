@@ -3,63 +3,9 @@ import random
 import ./crater { Vent }
 import ./game { Action, Game }
 import ./grid
+import ./player { Player, after_typing }
 import ./route
 import ./sketches { at, game_in, late_spurt, spurt }
-import ./timing { Confirmations }
-import ./xterm { Silence }
-
-with Confirmations = Silence {}
-
-type Player { app: App, session: ui.Session }
-
-fn Player.new(seed: Int = 1) -> Player {
-  Player { app: App.new(seed), session: ui.Session.new((80, 24)) }
-}
-
-// Types these keys all at once, and returns the screen.
-fn Player.press(edit self, keys: Str) -> Text {
-  edit state = @app
-  @session.send_keys(keys)
-  @session.render((edit provider) => with ui.View = edit provider { show(edit state) }).text()
-}
-
-// Lets time pass, and runs the view whenever a timer is due, as a terminal's loop does.
-fn Player.pause(edit self, time: Duration) {
-  var left = time
-  while @session.next_timeout() is some(step) and step <= left {
-    @session.advance(step)
-    _ = @press("")
-    left -= step
-  }
-
-  @session.advance(left)
-}
-
-fn Player.press_after(edit self, pause: Duration, keys: Str) -> Text {
-  @pause(pause)
-  @press(keys)
-}
-
-// Types a key every second, and returns the screen.
-fn Player.type_slowly(edit self, keys: Str) -> Text {
-  var text = @press("")
-  for key in keys.chars { text = @press_after(1s, "{key}") }
-  text
-}
-
-// Goes on holding a key that has just been pressed. It first repeats after `delay`, and then fast.
-fn Player.keep_holding(edit self, key: Str, delay: Duration) -> Text {
-  var text = @press_after(delay, key)
-  for _ in 0..40 { text = @press_after(30ms, key) }
-  text
-}
-
-// Closes the briefing, and then types a key every second.
-fn after_typing(keys: Str) -> (App, Text) {
-  var player = Player()
-  text = player.type_slowly("\r{keys}")
-  (player.app, text)
-}
 
 test "the arrows, WASD and HJKL all walk" {
   var player = Player()
@@ -112,10 +58,9 @@ test "she's told when the way is blocked, and when time has run out" {
 }
 
 test "in a window that's too small, she stays where she is" {
-  var app = App.new(1), session = ui.Session.new(each((79, 24), (80, 23), (1, 1)))
-  session.send_keys("\rddq")
-  _ = session.render((edit provider) => with ui.View = edit provider { show(edit app) })
-  expect app.game.turns_left() == 140 and session.has_quit()
+  var player = Player.resuming(App.new(1), each((79, 24), (80, 23), (1, 1)))
+  _ = player.press("\rddq")
+  expect player.app.game.turns_left() == 140 and player.session.has_quit()
 }
 
 test "the briefing comes first and at ?, and the key that closes it takes no turn" {
@@ -176,7 +121,7 @@ test "no one key ends a game in progress when it's held, on any page and in any 
   started = after_typing(each("d", "d?", "d??", "d2")).0
   size = each((80, 24), (60, 20))
   for code in 32..127 {
-    var player = Player { app: started, session: ui.Session.new(size) }
+    var player = Player.resuming(started, size)
     _ = player.press("{Char(u8(code))}".repeat(4))
     expect not player.session.has_quit() and player.app.is_under_way()
   }
@@ -364,7 +309,7 @@ data Burst { pause_ms: u8, window: Window, taps: List<Tap> }
 fn among_flames() -> Player {
   vents = [at(0, 0), at(2, 0), at(0, 2), at(2, 2)].map(cell => spurt(cell, warmth: 200))
   game = game_in(["555~55", "555", "555"], vents, start: at(1, 1), camera: 4, exit: 5)
-  var player = Player { app: App.with_game(0, game), session: ui.Session.new((80, 24)) }
+  var player = Player.with_game(game)
   expect player.press("\r ").contains("Cool air")
   player
 }
@@ -406,18 +351,14 @@ test "however keys arrive, she's burned only in a turn whose warning was drawn" 
     player.session.resize(burst.window.size)
     player.pause(Duration.from_ms(burst.pause_ms))
     player.session.send_keys(burst.taps.map(tap => tap.key).join(""))
-
-    // The view runs after every key, but only its last pass is drawn.
-    edit state = player.app
-    frame = player.session.render((edit provider) => with ui.View = edit provider {
-      show(edit state)
+    frame = player.render_watching(:true_color, state => {
       if state.game.report.injury == :burn { burned_turns.add(state.game.turns_left() + 1) }
     })
 
     expect warned_turns.has_all(burned_turns)
-    if state.game.outcome() is not none { return }
+    if player.app.game.outcome() is not none { return }
     if frame.text().contains("HEAT on") or frame.text().contains("HEAT UNDERFOOT") {
-      warned_turns.add(state.game.turns_left())
+      warned_turns.add(player.app.game.turns_left())
     }
   }
 }
@@ -427,7 +368,7 @@ test "a held key stops at a dam under a letter or a flame, and the heat's line c
   (rests, line) = each((250, "You stop short of a dam."), (0, "You flinch from the heat."))
   vent = Vent { ..spurt(2, warmth: 0, pours: 2), rests: u8(rests) }
   game = game_in(["55555"], [vent], camera: each(2, 3), exit: 4)
-  var player = Player { app: App.with_game(0, game), session: ui.Session.new((80, 24)) }
+  var player = Player.with_game(game)
   _ = player.press("\r" + " ".repeat(20) + "d")
   expect player.keep_holding("d", 500ms).contains(line)
   expect player.app.game.position == 1 and player.app.game.injuries == 0
@@ -440,7 +381,7 @@ fn among_new_dams() -> Player {
   cells = [at(1, 0), at(2, 0), at(3, 0), at(0, 1), at(1, 1), at(2, 1), at(0, 2), at(1, 2)]
   vents = cells.map(cell => Vent { cell, warmth: 0, pours: 2, rests: 98, head_start: 70 })
   game = game_in(["5555~55", "555", "55"], vents, camera: 5, exit: 6)
-  var player = Player { app: App.with_game(0, game), session: ui.Session.new((80, 24)) }
+  var player = Player.with_game(game)
   expect player.press("\r" + " \r".repeat(25)).contains("Cool air")
   player
 }
@@ -449,7 +390,7 @@ test "whatever came before, no key that's held makes her fall twice" {
   var rng = random.new(0), falls = 0
   start = among_new_dams().app
   for _ in 0..40 {
-    var player = Player { app: start, session: ui.Session.new((80, 24)) }
+    var player = Player.resuming(start)
     for _ in 0..6 {
       injuries = player.app.game.injuries
       _ = player.press(Tap.all[rng.below(Tap.all.size)].key.repeat(3))
@@ -486,7 +427,7 @@ test "every capital does what its small letter does, on every page and after tha
         for _ in 0..2 { Random.below.answer_next(7) }
       }
 
-      var player = Player { app: start, session: ui.Session.new((80, 24)) }
+      var player = Player.resuming(start)
       (player.type_slowly(keys), player.app, player.session.has_quit())
     })
 
@@ -496,7 +437,7 @@ test "every capital does what its small letter does, on every page and after tha
 
 // The bottom row after these keys, on one crater that goes by this number.
 fn bottom_row(seed: Int, game: Game, keys: Str) -> Text {
-  var player = Player { app: App.with_game(seed, game), session: ui.Session.new((80, 24)) }
+  var player = Player.with_game(game, seed)
   player.press("\r{keys}").lines()[23].trim()
 }
 
@@ -560,7 +501,7 @@ test "a mark never stops her" {
 test "any key but a digit or q only comes back from looking ahead" {
   (present, screen) = after_typing(each("", "pd", ".".repeat(140)))
   for key in "0dw.?prny \r\t".char_list().map(c => "{c}") + ["\x1b[C"] {
-    var player = Player { app: present, session: ui.Session.new((80, 24)) }
+    var player = Player.resuming(present)
     expect player.press("35").lines()[23].trim().starts_with("Looking 5 turns ahead.")
     expect player.press(key) == screen and player.app.game == present.game
   }
@@ -633,7 +574,7 @@ test "t does nothing once the game is over, or in a small window" {
 // One blob creeps toward her. It's underfoot with 135, 134 and 133 turns left, and dusk is at 122.
 fn in_a_flames_path() -> Player {
   game = game_in(["98765", "~~9"], [late_spurt], start: 2, camera: 3, exit: 4)
-  var player = Player { app: App.with_game(0, game), session: ui.Session.new((80, 24)) }
+  var player = Player.with_game(game)
   _ = player.press("\r")
   player
 }

@@ -2,7 +2,6 @@
 import tasks
 import extra/tui
 import server/scenarios { HostProcess, start_command }
-import ./timing { Delivery, Confirmations }
 
 const tick = 10ms
 
@@ -60,13 +59,4 @@ pub fn Xterm.press(edit self, keys: Str, pause: Duration = 500ms) {
     @to_send.extend("{key}")
     @run_for(pause)
   }
-}
-
-// For a ui.Session, which stands for a terminal that never answers.
-pub data Silence {}
-
-pub Silence is Confirmations {
-  fn ask(self) {}
-
-  fn delivery(self) -> Delivery { :never_answered }
 }
