@@ -6,6 +6,7 @@ import ./app { App }
 import ./game { Expedition, Game }
 import ./model { Model, Place, history, place_of, steps }
 import ./player { Player }
+import ./screens { Line, single_spaced }
 import ./sketches { generated }
 import ./tally { Tally }
 
@@ -80,12 +81,12 @@ fn Player.read_screen(edit self, rock: [Place]) -> Screen {
     _ = @render(:no_color)
   }
 
-  lines = plain.text().lines().map(line => line.words().list().join(" "))
-  expect colored.text().lines().map(line => line.words().list().join(" ")) == lines
+  lines = plain.text().lines().map(line => single_spaced(line))
+  expect colored.text().lines().map(line => single_spaced(line)) == lines
 
   // A warning is a bar that stands out, with or without colors.
   for frame in [plain, colored] {
-    for run in frame.runs()[20] {
+    for run in frame.runs()[Line.heat.row] {
       if run.text.contains("HEAT") {
         expect run.style.reverse and run.style.color != run.style.background
       }
@@ -94,7 +95,13 @@ fn Player.read_screen(edit self, rock: [Place]) -> Screen {
 
   (glyphs, in_color) = (glyphs_by_place(plain, rock), glyphs_by_place(colored, rock))
   map = Map.of(rock, place => (place, read_cell(glyphs[place], in_color[place])))
-  Screen { top_line: lines[0], map, warning: lines[20], news: lines[21], help: lines[23] }
+  Screen {
+    top_line: lines[Line.top.row],
+    map,
+    warning: lines[Line.heat.row],
+    news: lines[Line.advice.row],
+    help: lines[Line.bottom.row],
+  }
 }
 
 fn is_landmark(symbol: Char) -> Bool { "@XSTGMC".char_list().has(symbol) }

@@ -2,6 +2,7 @@
 import random
 import server/scenarios
 import ./main
+import ./screens { her_place }
 import ./xterm { Xterm }
 
 // On crater 0, she's in cool air. A step east is heat, and a step south from there is a flame.
@@ -125,7 +126,7 @@ test "an answer in the middle of an arrow, or after Escape, changes neither" wit
     terminal.run_for(500ms)
     terminal.press(rest, 0s)
     terminal.run_for(500ms)
-    expect terminal.screen().lines()[1 + row].char_list()[4] == '@'
+    expect her_place(terminal.screen()) == (1, row)
   })
 }
 

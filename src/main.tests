@@ -3,6 +3,7 @@ import sockets { FakeSignals }
 import system { FakeEnv, FakeLog, FakeStdin, FakeStdout }
 import unix { FakeTerminal }
 import extra/tui
+import ./screens { ages, her_place, is_underlined, line_of, single_spaced, symbols }
 
 with Env = FakeEnv { vars: Map(), arguments: ["--seed", "1"] },
   Log = FakeLog.new(),
@@ -187,7 +188,7 @@ test "a first press doesn't stop after a fall" {
 
 test "the top row says when the sulfur next creeps" {
   (keys, words) = each(("", "creep in 2"), (" ", "creep in 1"), ("  ", "creep in 2"))
-  expect screen_after(each(0, 1), one_at_a_time(keys)).lines()[0].contains(words)
+  expect line_of(screen_after(each(0, 1), one_at_a_time(keys)), :top).contains(words)
 }
 
 test "the advice accounts for the three arrows that the first old flame below her has moved" {
@@ -217,7 +218,7 @@ test "ninety presses of n that have piled up make one crater, and Ctrl-C gets th
 
 test "the longest crater numbers leave the key help whole" {
   seed = each(Int.max_value(), Int.min_value())
-  bottom = screen_after(seed, []).lines()[23].words().list().join(" ")
+  bottom = single_spaced(line_of(screen_after(seed, []), :bottom))
   expect bottom == "arrows walk Space waits n new crater ? help q quits #{seed}"
 }
 
@@ -226,21 +227,6 @@ fn on_crater_0(keys: Str) -> tui.Frame {
   Stdout.out.clear()
   _ = screen_after(0, one_at_a_time(keys))
   last_frame()
-}
-
-// A row of the map from this column on, as its symbols without their ages.
-fn symbols(frame: tui.Frame, row: Int, from: Int = 0) -> Text {
-  line = frame.text().lines()[1 + row].pad_end(80).char_list()
-  List.filled_by(26 - from, i => "{line[1 + 3 * (from + i)]}").join("")
-}
-
-fn ages(frame: tui.Frame) -> List<List<Char>> {
-  frame.text().lines()[1..20].map(line => line.char_list().filter(c => c is '₀'..='₉'))
-}
-
-fn is_underlined(frame: tui.Frame, row: Int, column: Int) -> Bool {
-  styles = frame.runs()[1 + row].flat_map(run => List.filled(run.text.char_count(), run.style))
-  styles[1 + 3 * column].underline
 }
 
 test "p shows the marks in lit cells in place of old flames, and changes nothing else" {
@@ -276,15 +262,13 @@ test "p ends a flinch, but doesn't make the next repeat a first press" {
   expect screen.contains("You stop short of a dam.") == stops
 }
 
-fn bottom_line(frame: tui.Frame) -> Text { frame.text().lines()[23].trim() }
-
 test "a digit shows the marks that many turns from now, and another key comes back" {
   one = on_crater_0("1")
-  expect bottom_line(one).starts_with("Looking 1 turn ahead.")
+  expect line_of(one.text(), :bottom).starts_with("Looking 1 turn ahead.")
   expect symbols(one, 13).starts_with("→???!!!↑") and symbols(one, 9, from: 19).starts_with("!!!Ω")
 
   two = on_crater_0("12")
-  expect bottom_line(two).starts_with("Looking 2 turns ahead.")
+  expect line_of(two.text(), :bottom).starts_with("Looking 2 turns ahead.")
   expect symbols(two, 13).starts_with("→????!!!→")
   expect symbols(two, 9, from: 18).starts_with("!!!←?")
   expect symbols(on_crater_0("129"), 13).starts_with("→???????→")
@@ -321,7 +305,7 @@ test "the key that comes back from a look ahead counts toward a repeat" {
 // Checks how the advice line begins, and that the screen has each of these words.
 fn expect_wait(frame: tui.Frame, advice: Str, words: [Str]) {
   screen = frame.text()
-  expect screen.lines()[21].trim().starts_with(advice)
+  expect line_of(screen, :advice).starts_with(advice)
   for word in words { expect screen.contains(word) }
 }
 
@@ -353,11 +337,10 @@ test "in the fourth night there's no time for t, but Space still waits" {
   expect on_crater_0(keys + "t ").text().contains(" 15 turns left")
 }
 
-fn top_row(frame: tui.Frame) -> Text { frame.text().lines()[0].trim() }
-
 test "at the exit in the fourth night, no dawn is promised, and time runs out at the west rim's" {
   keys = "wwwwddddddddddddwwwwwdddddddssssdddddsssssd" + "tp".repeat(8)
-  expect top_row(on_crater_0(keys)).starts_with("Night 4 of 4   8 turns left   creep in 2")
+  expect line_of(on_crater_0(keys).text(), :top)
+    .starts_with("Night 4 of 4   8 turns left   creep in 2")
   expect on_crater_0(keys + " ".repeat(8))
     .text()
     .contains("The fifth dawn reaches the west rim, and the helicopter leaves without you.")
@@ -370,7 +353,7 @@ test "the top row counts down to every dawn and dusk before that one" {
     (7, "Night 4 of 4   16 turns left"),
   )
 
-  expect top_row(on_crater_0("tp".repeat(waits))).starts_with(words)
+  expect line_of(on_crater_0("tp".repeat(waits)).text(), :top).starts_with(words)
 }
 
 test "the advice comes back for the walk out" {
@@ -384,7 +367,7 @@ test "the advice comes back for the walk out" {
   )
 
   screen = screen_after(17, to_last + one_at_a_time(more))
-  expect screen.contains("{turns} turns left") and screen.lines()[21].trim() == line
+  expect screen.contains("{turns} turns left") and line_of(screen, :advice) == line
 }
 
 test "t ends a flinch, and heat at her side doesn't disturb it" {
@@ -411,16 +394,7 @@ test "t only comes back from a look ahead, or takes back the question" {
   taken_back = on_crater_0("2tdqt")
   expect taken_back.runs() == on_crater_0("d").runs()
   expect taken_back.text().contains("139 turns left")
-  expect bottom_line(taken_back).contains("  t dawn/dusk  ")
-}
-
-// Her column and row on the map.
-fn her_place(screen: Str) -> (Int, Int) {
-  for row, line in screen.lines()[1..20] {
-    if line.char_list().find('@') is some(at) { return (at / 3, row) }
-  }
-
-  panic("she isn't on the map")
+  expect line_of(taken_back.text(), :bottom).contains("  t dawn/dusk  ")
 }
 
 // Her place on crater 0, after a d and then these bursts.
@@ -495,7 +469,7 @@ test "Ctrl-L and an arrow with Shift leave a flinch up, and Enter then goes on" 
 
 test "Escape ends a flinch, but doesn't make the next repeat a first press" {
   escaped = on_crater_0("dsssdd\x1b")
-  expect bottom_line(escaped).starts_with("arrows walk")
+  expect line_of(escaped.text(), :bottom).starts_with("arrows walk")
     and escaped.text().contains("135 turns left")
   expect on_crater_0("dsssdd\x1b\r").runs() == escaped.runs()
   again = on_crater_0("dsssdd\x1b\rd").text()
@@ -523,7 +497,7 @@ test "t can leave her with no safe move, and its news outlasts a flinch but not 
   )
 
   screen = screen_after(115, one_at_a_time("wwwwdwwdddsssddddst" + more))
-  expect screen.lines()[21].trim() == news and screen.contains("You flinch") == (more == " ")
+  expect line_of(screen, :advice) == news and screen.contains("You flinch") == (more == " ")
   expect screen.contains("{turns} turns left") and screen.contains(hearts)
   if turns == 107 { expect screen.contains("HEAT UNDERFOOT, and on 2 sides.") }
 }

@@ -5,6 +5,7 @@ import ./game { Action, Game }
 import ./grid
 import ./player { Player, after_typing }
 import ./route
+import ./screens { line_of, single_spaced }
 import ./sketches { at, game_in, late_spurt, spurt }
 
 test "the arrows, WASD and HJKL all walk" {
@@ -33,7 +34,7 @@ fn keys_for(actions: [Action]) -> Text {
 
 test "the top line has the time, the instruments and her health" {
   (_, screen) = after_typing("")
-  expect screen.lines()[0].words().list().join(" ")
+  expect single_spaced(line_of(screen, :top))
     == "Day 1 of 4 dusk here in 16 140 turns left creep in 2 S T G M C ♥♥♥"
   expect after_typing(".".repeat(16)).1.contains("Night 1 of 4   dawn here in 16   124 turns left")
 }
@@ -435,12 +436,6 @@ test "every capital does what its small letter does, on every page and after tha
   }
 }
 
-// The bottom row after these keys, on one crater that goes by this number.
-fn bottom_row(seed: Int, game: Game, keys: Str) -> Text {
-  var player = Player.with_game(game, seed)
-  player.press("\r{keys}").lines()[23].trim()
-}
-
 test "every bottom line is whole, and apart from a whole number of any length" {
   game = App.new(0).game
   (keys, line) = each(
@@ -455,12 +450,14 @@ test "every bottom line is whole, and apart from a whole number of any length" {
 
   for digits in 0..19 {
     seed = Int.min_value() / 10.pow(digits)
-    expect bottom_row(seed, game, keys).words().list().join(" ") == "{line} #{seed}"
+    var player = Player.with_game(game, seed)
+    expect single_spaced(line_of(player.press("\r{keys}"), :bottom)) == "{line} #{seed}"
   }
 }
 
 test "the line after a fall is whole too" {
-  expect bottom_row(Int.min_value(), among_new_dams().app.game, "dd").words().list().join(" ")
+  var player = Player.with_game(among_new_dams().app.game, Int.min_value())
+  expect single_spaced(line_of(player.press("\rdd"), :bottom))
     == "You stop after your fall. Press Enter to go on anyway. #{Int.min_value()}"
 }
 
@@ -502,7 +499,7 @@ test "any key but a digit or q only comes back from looking ahead" {
   (present, screen) = after_typing(each("", "pd", ".".repeat(140)))
   for key in "0dw.?prny \r\t".char_list().map(c => "{c}") + ["\x1b[C"] {
     var player = Player.resuming(present)
-    expect player.press("35").lines()[23].trim().starts_with("Looking 5 turns ahead.")
+    expect line_of(player.press("35"), :bottom).starts_with("Looking 5 turns ahead.")
     expect player.press(key) == screen and player.app.game == present.game
   }
 }
@@ -599,7 +596,7 @@ test "once it's drawn, t burns her as one Space would, and stops if the heat is 
   expect player.type_slowly("s   w").contains("HEAT UNDERFOOT")
   text = player.type_slowly("t")
   expect text.contains("134 turns left") and player.app.game.injuries == 1
-  expect advice_line(text) == "You wait 1 turn. Blue fire burns you!"
+  expect line_of(text, :advice) == "You wait 1 turn. Blue fire burns you!"
 }
 
 // She has just stepped into the flame, which leaves in the coming turn.
@@ -614,7 +611,7 @@ test "if that flame then leaves, she waits on" {
   var player = as_a_flame_leaves()
   text = player.type_slowly("t")
   expect text.contains("122 turns left") and player.app.game.injuries == 2
-  expect advice_line(text) == "You wait 11 turns. Blue fire burns you!"
+  expect line_of(text, :advice) == "You wait 11 turns. Blue fire burns you!"
 }
 
 test "if that burn is her third, the game ends there" {
@@ -622,11 +619,9 @@ test "if that burn is her third, the game ends there" {
   expect player.type_slowly("dwas").contains("♥♥♡") and player.type_slowly("dw").contains("♥♡♡")
   text = player.type_slowly("t")
   expect text.contains("You're too hurt") and text.contains("132 turns left")
-  expect advice_line(text) == "You wait 1 turn. Blue fire burns you!"
+  expect line_of(text, :advice) == "You wait 1 turn. Blue fire burns you!"
   expect player.type_slowly("d t") == text
 }
-
-fn advice_line(screen: Str) -> Text { screen.lines()[21].trim() }
 
 test "the advice line has the turns that passed before the heat stopped her" {
   var player = in_a_flames_path()
@@ -639,7 +634,7 @@ test "the advice line has the turns that passed before the heat stopped her" {
     ("t \rt", "You wait 0 turns."),
   )
 
-  expect advice_line(player.type_slowly(keys)) == line
+  expect line_of(player.type_slowly(keys), :advice) == line
 }
 
 test "what t says lasts until her next step or wait" {
@@ -652,9 +647,9 @@ test "what t says lasts until her next step or wait" {
   var player = Player(0)
   _ = player.press("\r{keys}")
   for more in ["", "t", "p", "\r", "2", "z", "?z", "qz"] {
-    expect advice_line(player.press(more)) == line
+    expect line_of(player.press(more), :advice) == line
   }
 
   (step, next) = each((" ", "The ground is"), ("d", "The ground is"), ("a", "You can't go"))
-  expect advice_line(player.type_slowly(step)).starts_with(next)
+  expect line_of(player.type_slowly(step), :advice).starts_with(next)
 }
