@@ -1,16 +1,8 @@
-// These tests run the real main on a fake terminal. Time is simulated, so waiting takes no time.
-import sockets { FakeSignals }
-import system { FakeEnv, FakeLog, FakeStdin, FakeStdout }
-import unix { FakeTerminal }
+// These tests run the real main on a fake terminal.
 import extra/tui
 import ./screens { ages, her_place, is_underlined, line_of, single_spaced, symbols }
 
-with Env = FakeEnv { vars: Map(), arguments: ["--seed", "1"] },
-  Log = FakeLog.new(),
-  Signals = FakeSignals.new(),
-  Stdin = FakeStdin { input: [], stays_open: true },
-  Stdout, Console = FakeStdout.new(),
-  Terminal = FakeTerminal.new()
+with main
 
 test "q quits, and the terminal is put back" {
   // If the q were lost, the program would rightly keep running.
@@ -46,15 +38,6 @@ test "a seed that isn't an integer, or is too large, is refused" {
   expect main() == 2 and Stdout.out.is_empty()
   expect Log.lines.any(line => line.contains(complaint))
 }
-
-// What the terminal showed just before the program gave it back.
-fn last_frame() -> tui.Frame {
-  var pane = tui.Pane.new(u16(Terminal.columns), u16(Terminal.rows), 0)
-  _ = pane.push(Stdout.out.cut_bytes("\x1b[?1049l").0)
-  pane.frame(0)
-}
-
-fn last_screen() -> Text { last_frame().text() }
 
 test "on a terminal, a held key stops at the warning, which stays on the screen" {
   run_as_written()
@@ -99,19 +82,6 @@ test "with no seed, it plays a random crater and shows its number" {
   Stdin.after(1s, "\r")
   Stdin.after(2s, "q")
   expect main() == 0 and last_screen().contains("#4321")
-}
-
-fn one_at_a_time(keys: Str) -> List<Text> { keys.char_list().map(key => "{key}") }
-
-// Closes the briefing, and sends a burst of keys after each gap. Returns the last screen.
-fn screen_after(seed: Int, bursts: [Text], gap: Duration = 500ms) -> Text {
-  run_as_written()
-  Env.arguments = ["--seed", "{seed}"]
-  Stdin.after(500ms, "\r")
-  for i, burst in bursts { Stdin.after(500ms + gap * (i + 1), burst) }
-  Stdin.after(1s + gap * bursts.size, "\x03")
-  expect main() == 130
-  last_screen()
 }
 
 test "keys that arrive together can't burn her before the warning is drawn" {
@@ -220,13 +190,6 @@ test "the longest crater numbers leave the key help whole" {
   seed = each(Int.max_value(), Int.min_value())
   bottom = single_spaced(line_of(screen_after(seed, []), :bottom))
   expect bottom == "arrows walk Space waits n new crater ? help q quits #{seed}"
-}
-
-// The last screen, once these keys have been pressed one at a time on crater 0.
-fn on_crater_0(keys: Str) -> tui.Frame {
-  Stdout.out.clear()
-  _ = screen_after(0, one_at_a_time(keys))
-  last_frame()
 }
 
 test "p shows the marks in lit cells in place of old flames, and changes nothing else" {
