@@ -1,5 +1,6 @@
 // These tests run the real main on a fake terminal.
 import extra/tui
+import ./scenes { toward_dams, toward_new_dams }
 import ./screens { ages, her_place, is_underlined, line_of, single_spaced, symbols }
 
 with main
@@ -101,9 +102,6 @@ test "after a look at the warning, a first press needs no Enter" {
   expect screen.contains("Blue fire burns you!") and screen.contains("134 turns left")
 }
 
-// On crater 0, these keys leave her west of three dams in a row, as dusk comes.
-const toward_dams = "dddddssaaaaa"
-
 test "a held key stops short of each dam on her map, and Enter goes on" {
   held = one_at_a_time(toward_dams + "d".repeat(20))
   (more, turns, hearts, stops) =
@@ -132,9 +130,6 @@ test "nor at one that's lit" {
   expect screen.contains("132 turns left") and screen.contains("♥♥♥")
   expect not screen.contains("You stop short")
 }
-
-// On crater 40, these keys leave her north of three dams that she hasn't seen, at night.
-const toward_new_dams = "   ddddssswwwww\rwwwwddddddwwd"
 
 test "a held key stops after each fall, and Enter goes on" {
   held = toward_new_dams + "s".repeat(20)

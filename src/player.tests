@@ -87,3 +87,18 @@ pub fn after_typing(keys: Str) -> (App, Text) {
   text = player.type_slowly("\r{keys}")
   (player.app, text)
 }
+
+// A key of each kind, for tests that press them at random.
+pub table Tap | key: Str {
+  east        | "d"
+  west        | "a"
+  north       | "w"
+  south       | "s"
+  wait        | " "
+  enter       | "\r"
+  help        | "?"
+  quit        | "q"
+  pencil      | "p"
+  look        | "2"
+  long        | "t"
+}

@@ -1,12 +1,14 @@
 // A Session runs the view with no terminal.
 import random
+import ./app { App }
 import ./crater { Vent }
-import ./game { Action, Game }
+import ./game { Action }
 import ./grid
-import ./player { Player, after_typing }
+import ./player { Player, Tap, after_typing }
 import ./route
+import ./scenes { among_flames, among_new_dams, in_a_flames_path, two_steps_from_a_flame }
 import ./screens { line_of, single_spaced }
-import ./sketches { at, game_in, late_spurt, spurt }
+import ./sketches { at, game_in, spurt }
 
 test "the arrows, WASD and HJKL all walk" {
   var player = Player()
@@ -164,13 +166,6 @@ test "a held key stops at the heat, and Enter takes one more step" {
   expect player.app.game.position == stopped_at + 1
 }
 
-// She's in cool air, and one step north is heat. A second step north is into a flame.
-fn two_steps_from_a_flame() -> Player {
-  var player = Player(0)
-  expect player.type_slowly("\r......dddswwwwd").contains("Cool air")
-  player
-}
-
 test "a held key stops at the heat, however long the keyboard takes to begin repeating" {
   var player = two_steps_from_a_flame()
   expect player.type_slowly("w").contains("HEAT on")
@@ -282,20 +277,6 @@ test "a held Space waits through heat at her side, and stops at heat underfoot" 
   expect player.app.game.injuries == 0
 }
 
-table Tap | key: Str {
-  east    | "d"
-  west    | "a"
-  north   | "w"
-  south   | "s"
-  wait    | " "
-  enter   | "\r"
-  help    | "?"
-  quit    | "q"
-  pencil  | "p"
-  look    | "2"
-  long    | "t"
-}
-
 table Window | size: (Int, Int) {
   usual      | (80, 24)
   wide       | (100, 24)
@@ -305,15 +286,6 @@ table Window | size: (Int, Int) {
 
 // Keys that arrive together, after a pause.
 data Burst { pause_ms: u8, window: Window, taps: List<Tap> }
-
-// She's in cool air in the middle of a square, with a flame in each corner. The game is under way.
-fn among_flames() -> Player {
-  vents = [at(0, 0), at(2, 0), at(0, 2), at(2, 2)].map(cell => spurt(cell, warmth: 200))
-  game = game_in(["555~55", "555", "555"], vents, start: at(1, 1), camera: 4, exit: 5)
-  var player = Player.with_game(game)
-  expect player.press("\r ").contains("Cool air")
-  player
-}
 
 test "steps and waits that nothing threatens can be typed ahead" {
   var player = among_flames()
@@ -375,16 +347,6 @@ test "a held key stops at a dam under a letter or a flame, and the heat's line c
   expect player.app.game.position == 1 and player.app.game.injuries == 0
   _ = player.press("\r")
   expect player.app.game.position == 2 and player.app.game.injuries == 1
-}
-
-// It's night, and since dusk a dam has grown on every cell but hers, in the top-left corner.
-fn among_new_dams() -> Player {
-  cells = [at(1, 0), at(2, 0), at(3, 0), at(0, 1), at(1, 1), at(2, 1), at(0, 2), at(1, 2)]
-  vents = cells.map(cell => Vent { cell, warmth: 0, pours: 2, rests: 98, head_start: 70 })
-  game = game_in(["5555~55", "555", "55"], vents, camera: 5, exit: 6)
-  var player = Player.with_game(game)
-  expect player.press("\r" + " \r".repeat(25)).contains("Cool air")
-  player
 }
 
 test "whatever came before, no key that's held makes her fall twice" {
@@ -566,14 +528,6 @@ test "t does nothing once the game is over, or in a small window" {
   _ = player.press("t")
   player.session.resize((80, 24))
   expect player.press("") == before and player.press("t") == before
-}
-
-// One blob creeps toward her. It's underfoot with 135, 134 and 133 turns left, and dusk is at 122.
-fn in_a_flames_path() -> Player {
-  game = game_in(["98765", "~~9"], [late_spurt], start: 2, camera: 3, exit: 4)
-  var player = Player.with_game(game)
-  _ = player.press("\r")
-  player
 }
 
 test "t stops at heat underfoot, and no t, Space or Enter after it burns her" {
