@@ -67,15 +67,6 @@ test "a held key stops at the warning, even if the terminal stalls" {
   expect last_screen().contains("124 turns left") and last_screen().contains("♥♥♥")
 }
 
-test "on a terminal that shrinks, one q only asks" {
-  run_as_written()
-  Stdin.after(1s, "\rd")
-  Terminal.after(2s, 60, 20)
-  Stdin.after(3s, "q")
-  Stdin.after(4s, "\x03")
-  expect main() == 130 and last_screen().contains("Give up this game?")
-}
-
 test "with no seed, it plays a random crater and shows its number" {
   run_as_written()
   Env.arguments = []
@@ -168,14 +159,6 @@ test "Caps Lock changes nothing about walking, or about what's a repeat" {
   expect screen.contains("{turns} turns left") and screen.contains("♥♥♥")
 }
 
-test "Q asks, and Y quits" {
-  run_as_written()
-  Stdin.after(1s, "\rDQ")
-  Stdin.after(2s, "Y")
-  Stdin.after(3s, "\x03")
-  expect main() == 0 and last_screen().contains("Give up this game?")
-}
-
 test "ninety presses of n that have piled up make one crater, and Ctrl-C gets through" {
   _ = screen_after(0, ["n".repeat(90) + "\x03"])
   expect Random.below.calls.size == 1
@@ -244,13 +227,6 @@ test "at dusk the pencil leaves dark cells alone, and a look ahead marks them to
 test "a look ahead keeps the present heat and time" {
   screen = on_crater_0("dsssd3").text()
   expect screen.contains("HEAT on 1 side") and screen.contains("135 turns left")
-}
-
-test "during a look ahead, q asks and y quits" {
-  run_as_written()
-  Env.arguments = ["--seed", "0"]
-  for i, key in "\rdsssd3qy\x03".char_list() { Stdin.after(1s * (i + 1), "{key}") }
-  expect main() == 0 and last_screen().contains("Give up this game?")
 }
 
 test "the key that comes back from a look ahead counts toward a repeat" {

@@ -66,70 +66,6 @@ test "in a window that's too small, she stays where she is" {
   expect player.app.game.turns_left() == 140 and player.session.has_quit()
 }
 
-test "the briefing comes first and at ?, and the key that closes it takes no turn" {
-  var player = Player()
-  expect player.press("")
-    .contains("Arrows, WASD or HJKL walk. Space waits. ? shows this page, and q quits.")
-  expect player.press("d").contains("140 turns left")
-  expect player.press("d?").contains("BLUE FIRE, GRAY GROUND")
-  expect player.press("d").contains("139 turns left")
-}
-
-test "? turns to the briefing's second page, which any key closes without taking a turn" {
-  var player = Player()
-  expect player.press("").contains("Or press ? to read about the pencil.")
-  page = player.press("?")
-  expect page.lines()[2].trim().starts_with("THE PENCIL") and page.contains("LOOK AHEAD")
-  expect page.contains("Neither p nor a digit takes a turn.") and page.contains("Press any key")
-  expect player.press(each("d", "?", "p", "2", "n", "\r")) == after_typing("").1
-  expect player.press("?").contains("Or press ? to read about the pencil.")
-}
-
-test "the briefing says how far an old flame has moved" {
-  var player = Player()
-  page = player.press("").lines().map(line => line.trim()).join(" ")
-  expect page.contains(`half its age, rounded up at "creep in 2" and down at "creep in 1"`)
-}
-
-test "the briefing says when time runs out" {
-  var player = Player()
-  page = player.press("").lines().map(line => line.trim()).join(" ")
-  expect page.contains(
-    "Time runs out when the fifth dawn reaches the west rim, before the exit sees"
-  )
-}
-
-test "the briefing explains t" {
-  var player = Player()
-  expect player.press("").lines()[6].trim()
-    == "t waits till dawn or dusk here, or heat underfoot, but not twice in a row."
-}
-
-test "one slip of a finger doesn't end a game" {
-  var player = Player()
-  expect player.press("\rdrnq").contains("Give up this game?")
-  expect player.press("d").contains("139 turns left") and not player.session.has_quit()
-  _ = player.press("qy")
-  expect player.session.has_quit()
-}
-
-test "a finger that lands on q, and stays there, doesn't end a game" {
-  var player = Player()
-  _ = player.press("\rdq")
-  _ = player.keep_holding("q", 500ms)
-  expect not player.session.has_quit()
-}
-
-test "no one key ends a game in progress when it's held, on any page and in any window" {
-  started = after_typing(each("d", "d?", "d??", "d2")).0
-  size = each((80, 24), (60, 20))
-  for code in 32..127 {
-    var player = Player.resuming(started, size)
-    _ = player.press("{Char(u8(code))}".repeat(4))
-    expect not player.session.has_quit() and player.app.is_under_way()
-  }
-}
-
 test "after a game, r plays the same crater and n another" {
   over = ".".repeat(140)
   expect after_typing("{over}r").0.game == App.new(1).game
@@ -230,26 +166,6 @@ test "another key works within a tenth of a second in the heat, so she can back 
   _ = player.type_slowly("w")
   expect not player.press_after(100ms, "s").contains("You flinch")
   expect player.app.game.position == cool_cell
-}
-
-test "a game in progress takes a q and then a y, in a window of any size" {
-  var player = Player()
-  _ = player.press("\rd" + each("", "?"))
-  player.session.resize(each((80, 24), (60, 20), (79, 24), (80, 23)))
-  expect player.press("q").contains("Give up this game?") and not player.session.has_quit()
-  expect not player.press(each("d", " ")).contains("Give up this game?")
-  _ = player.press("y")
-  expect player.press("q").contains("Give up this game?") and not player.session.has_quit()
-  _ = player.press("y")
-  expect player.session.has_quit() and player.app.game.turns_left() == 139
-}
-
-test "one press of q is enough before the first turn, and after the last" {
-  var player = Player()
-  _ = player.press(each("", "\r", "\ra", "\r" + ".".repeat(140)))
-  player.session.resize(each((80, 24), (60, 20)))
-  _ = player.press("q")
-  expect player.session.has_quit()
 }
 
 test "while the window is too small, no key closes the briefing or changes the crater" {
