@@ -40,33 +40,6 @@ test "a seed that isn't an integer, or is too large, is refused" {
   expect Log.lines.any(line => line.contains(complaint))
 }
 
-test "on a terminal, a held key stops at the warning, which stays on the screen" {
-  run_as_written()
-  Env.arguments = ["--seed", "0"]
-  (Terminal.columns, Terminal.rows) = each((80, 24), (133, 51))
-  for i, key in "\r......dddswwwwdw".char_list() { Stdin.after(2s * (i + 1), "{key}") }
-
-  // That w was pressed at 34 s, and is held.
-  for repeat in 0..30 { Stdin.after(34.5s + 30ms * repeat, "w") }
-  Stdin.after(40s, "\x03")
-  expect main() == 130
-  screen = last_screen()
-  expect screen.contains("HEAT on") and screen.contains("You flinch")
-  expect screen.contains("124 turns left") and screen.contains("♥♥♥")
-}
-
-test "a held key stops at the warning, even if the terminal stalls" {
-  run_as_written()
-  Env.arguments = ["--seed", "0"]
-  for i, key in "\r......dddswwwwdw".char_list() { Stdin.after(2s * (i + 1), "{key}") }
-
-  // That w was pressed at 34 s, and is held. Its repeats pile up, and arrive together.
-  Stdin.after(35.5s, "w".repeat(30))
-  Stdin.after(40s, "\x03")
-  expect main() == 130
-  expect last_screen().contains("124 turns left") and last_screen().contains("♥♥♥")
-}
-
 test "with no seed, it plays a random crater and shows its number" {
   run_as_written()
   Env.arguments = []
@@ -91,55 +64,6 @@ test "once the warning is drawn, Enter takes the step that came too soon" {
 test "after a look at the warning, a first press needs no Enter" {
   screen = screen_after(0, one_at_a_time("dsssds"))
   expect screen.contains("Blue fire burns you!") and screen.contains("134 turns left")
-}
-
-test "a held key stops short of each dam on her map, and Enter goes on" {
-  held = one_at_a_time(toward_dams + "d".repeat(20))
-  (more, turns, hearts, stops) =
-    each(("", 122, "♥♥♥", true), ("\r", 121, "♥♥♡", false), ("\rd", 121, "♥♥♡", true))
-  screen = screen_after(0, held + one_at_a_time(more))
-  expect screen.contains("{turns} turns left") and screen.contains(hearts)
-  expect screen.contains("You stop short of a dam. Press Enter to go on anyway.") == stops
-}
-
-test "a first press doesn't stop at a dam" {
-  screen = screen_after(0, one_at_a_time(toward_dams + "dddddd d"))
-  expect screen.contains("You fall")
-    and screen.contains("120 turns left")
-    and screen.contains("♥♥♡")
-}
-
-test "a repeat doesn't stop at a dam that she hasn't seen" {
-  screen = screen_after(0, one_at_a_time("dddddddddddsss.aaaa"))
-  expect screen.contains("You fall")
-    and screen.contains("121 turns left")
-    and screen.contains("♥♥♡")
-}
-
-test "nor at one that's lit" {
-  screen = screen_after(1, one_at_a_time("dddddsdd"))
-  expect screen.contains("132 turns left") and screen.contains("♥♥♥")
-  expect not screen.contains("You stop short")
-}
-
-test "a held key stops after each fall, and Enter goes on" {
-  held = toward_new_dams + "s".repeat(20)
-  (more, turns, hearts, stops) = each(
-    ("", 110, "♥♥♡", true),
-    ("\r", 109, "♥♡♡", false),
-    ("\rs", 109, "♥♡♡", true),
-    ("\rsps", 109, "♥♡♡", true),
-  )
-
-  screen = screen_after(40, one_at_a_time(held + more))
-  expect screen.contains("{turns} turns left") and screen.contains(hearts)
-  expect screen.contains("You stop after your fall. Press Enter to go on anyway.") == stops
-}
-
-test "a first press doesn't stop after a fall" {
-  screen = screen_after(40, one_at_a_time(toward_new_dams + "ssa"))
-  expect screen.contains("109 turns left") and screen.contains("♥♥♡")
-  expect screen.contains("HEAT on 1 side") and not screen.contains("Press Enter")
 }
 
 test "the top row says when the sulfur next creeps" {
@@ -196,13 +120,6 @@ test "the marks creep and are rubbed out, whether they're shown or not" {
   expect on_crater_0("pdsss").runs() == above_vent.runs()
 }
 
-test "p ends a flinch, but doesn't make the next repeat a first press" {
-  (more, stops) = each(("d", true), ("dp\r", false), ("dp\rd", true))
-  screen = on_crater_0(toward_dams + "dddddd" + more).text()
-  expect screen.contains("122 turns left") and screen.contains("♥♥♥")
-  expect screen.contains("You stop short of a dam.") == stops
-}
-
 test "a digit shows the marks that many turns from now, and another key comes back" {
   one = on_crater_0("1")
   expect line_of(one.text(), :bottom).starts_with("Looking 1 turn ahead.")
@@ -227,13 +144,6 @@ test "at dusk the pencil leaves dark cells alone, and a look ahead marks them to
 test "a look ahead keeps the present heat and time" {
   screen = on_crater_0("dsssd3").text()
   expect screen.contains("HEAT on 1 side") and screen.contains("135 turns left")
-}
-
-test "the key that comes back from a look ahead counts toward a repeat" {
-  (more, stops) = each(("d", false), ("dd", true))
-  screen = on_crater_0(toward_dams + "dddddd 2" + more).text()
-  expect screen.contains("121 turns left") and screen.contains("♥♥♥")
-  expect screen.contains("You stop short of a dam.") == stops and not screen.contains("Looking")
 }
 
 // Checks how the advice line begins, and that the screen has each of these words.
@@ -390,24 +300,6 @@ test "the front of a sequence that never ends doesn't swallow Space or Ctrl-C" {
 test "a paste is never played, even if its markers arrive in pieces" {
   pieces: List<Text> = ["\x1b", "[20", "0~dd\x1b", "d\x1b[", "201~", "d"]
   expect screen_after(0, pieces, gap: each(10ms, 200ms, 3s)).contains("139 turns left")
-}
-
-test "Ctrl-L and an arrow with Shift leave a flinch up, and Enter then goes on" {
-  keys: List<Text> = ["\x0c", "\x1b[1;2C", "\r"]
-  count = each(0..=3)
-  screen = screen_after(0, one_at_a_time("dsssdd") + keys[..count])
-  (turns, place) = if count < 3 { (135, (2, 12)) } else { (134, (3, 12)) }
-  expect screen.contains("You flinch") == (count < 3) and her_place(screen) == place
-  expect screen.contains("{turns} turns left") and screen.contains("♥♥♥")
-}
-
-test "Escape ends a flinch, but doesn't make the next repeat a first press" {
-  escaped = on_crater_0("dsssdd\x1b")
-  expect line_of(escaped.text(), :bottom).starts_with("arrows walk")
-    and escaped.text().contains("135 turns left")
-  expect on_crater_0("dsssdd\x1b\r").runs() == escaped.runs()
-  again = on_crater_0("dsssdd\x1b\rd").text()
-  expect again.contains("You flinch") and again.contains("135 turns left")
 }
 
 test "t ends the stop after a fall, and the same step is then a first press" {

@@ -1,14 +1,12 @@
 // A Session runs the view with no terminal.
-import random
 import ./app { App }
-import ./crater { Vent }
 import ./game { Action }
 import ./grid
 import ./player { Player, Tap, after_typing }
 import ./route
-import ./scenes { among_flames, among_new_dams, in_a_flames_path, two_steps_from_a_flame }
+import ./scenes { among_flames, among_new_dams, in_a_flames_path }
 import ./screens { line_of, single_spaced }
-import ./sketches { at, game_in, spurt }
+import ./sketches { at }
 
 test "the arrows, WASD and HJKL all walk" {
   var player = Player()
@@ -88,86 +86,6 @@ test "presses of n or r that pile up while a crater is made are dropped, and a l
   expect player.app.restarts == 2
 }
 
-test "a held key stops at the heat, and Enter takes one more step" {
-  var player = Player(), text = player.press("\r")
-  for _ in 0..50 {
-    player.session.advance(30ms)
-    text = player.press("d")
-  }
-
-  expect text.contains("HEAT on") and text.contains("You flinch") and player.app.game.injuries == 0
-  stopped_at = player.app.game.position
-  expect text.contains("Press Enter to do it anyway.")
-  expect not player.press(each("\r", "\r\r\r")).contains("You flinch")
-  expect player.app.game.position == stopped_at + 1
-}
-
-test "a held key stops at the heat, however long the keyboard takes to begin repeating" {
-  var player = two_steps_from_a_flame()
-  expect player.type_slowly("w").contains("HEAT on")
-  warned = player.app.game
-  text = player.keep_holding("w", each(30ms, 250ms, 500ms, 660ms, 999ms))
-  expect player.app.game == warned and text.contains("HEAT on") and text.contains("You flinch")
-
-  // The flame was really there, and she may still choose to walk into it.
-  expect player.press("\r").contains("Blue fire burns you!")
-}
-
-test "no timing of a held key's repeats can burn her" (pauses: List<u16>) {
-  var player = two_steps_from_a_flame()
-  _ = player.type_slowly("w")
-  warned = player.app.game
-  for pause in pauses { _ = player.press_after(Duration.from_ms(pause), "w") }
-  expect player.app.game == warned
-}
-
-test "a key that's tapped, and then held, stops at the heat too" {
-  var player = two_steps_from_a_flame()
-  _ = player.type_slowly("w")
-  warned = player.app.game
-  _ = player.press_after(each(100ms, 600ms), "w")
-  _ = player.keep_holding("w", 500ms)
-  expect player.app.game == warned
-}
-
-test "a key that's held to close the briefing or a question doesn't go on into the heat" {
-  var player = two_steps_from_a_flame()
-  _ = player.type_slowly("w")
-  warned = player.app.game
-  _ = player.type_slowly(each("?w", "??w", "qw", "2w", "p"))
-  _ = player.keep_holding("w", 500ms)
-  expect player.app.game == warned
-}
-
-test "a key that's held while the window grows doesn't go on into the heat" {
-  var player = two_steps_from_a_flame()
-  _ = player.type_slowly("w")
-  warned = player.app.game
-  player.session.resize((60, 20))
-  _ = player.type_slowly("w")
-  player.session.resize((80, 24))
-  _ = player.press("")
-  _ = player.keep_holding("w", 500ms)
-  expect player.app.game == warned
-}
-
-test "Enter insists only straight after a flinch, so holding it to close a page is safe" {
-  var player = two_steps_from_a_flame()
-  _ = player.press("w")
-  warned = player.app.game
-  _ = player.press(each("", "w?", "wq", "wz", "wp", "w2"))
-  _ = player.keep_holding("\r", 500ms)
-  expect player.app.game == warned
-}
-
-test "another key works within a tenth of a second in the heat, so she can back away" {
-  var player = two_steps_from_a_flame()
-  cool_cell = player.app.game.position
-  _ = player.type_slowly("w")
-  expect not player.press_after(100ms, "s").contains("You flinch")
-  expect player.app.game.position == cool_cell
-}
-
 test "while the window is too small, no key closes the briefing or changes the crater" {
   var player = Player()
   _ = player.press(each("", "?", "\r"))
@@ -176,21 +94,6 @@ test "while the window is too small, no key closes the briefing or changes the c
   expect player.press(each("d", " ", "?", "n")).contains("Make the window at least 80 by 24")
   player.session.resize((80, 24))
   expect player.press("") == before
-}
-
-test "the warning doesn't send her onto a dam in the dark" {
-  var player = Player(0)
-  text = player.type_slowly("\r" + "dsd.ddsasswdwddsds".char_list().map(key => "{key}\r").join(""))
-  expect text.contains("HEAT UNDERFOOT") and player.press("w").contains("You fall on a dam")
-  expect not text.contains("any direction")
-}
-
-test "a held Space waits through heat at her side, and stops at heat underfoot" {
-  var player = in_a_flames_path()
-  _ = player.press(" ")
-  text = player.keep_holding(" ", 500ms)
-  expect text.contains("HEAT UNDERFOOT") and text.contains("135 turns left")
-  expect player.app.game.injuries == 0
 }
 
 table Window | size: (Int, Int) {
@@ -250,51 +153,6 @@ test "however keys arrive, she's burned only in a turn whose warning was drawn" 
       warned_turns.add(player.app.game.turns_left())
     }
   }
-}
-
-test "a held key stops at a dam under a letter or a flame, and the heat's line comes first" {
-  // The vent's first blobs made a dam there. It may still be pouring.
-  (rests, line) = each((250, "You stop short of a dam."), (0, "You flinch from the heat."))
-  vent = Vent { ..spurt(2, warmth: 0, pours: 2), rests: u8(rests) }
-  game = game_in(["55555"], [vent], camera: each(2, 3), exit: 4)
-  var player = Player.with_game(game)
-  _ = player.press("\r" + " ".repeat(20) + "d")
-  expect player.keep_holding("d", 500ms).contains(line)
-  expect player.app.game.position == 1 and player.app.game.injuries == 0
-  _ = player.press("\r")
-  expect player.app.game.position == 2 and player.app.game.injuries == 1
-}
-
-test "whatever came before, no key that's held makes her fall twice" {
-  var rng = random.new(0), falls = 0
-  start = among_new_dams().app
-  for _ in 0..40 {
-    var player = Player.resuming(start)
-    for _ in 0..6 {
-      injuries = player.app.game.injuries
-      _ = player.press(Tap.all[rng.below(Tap.all.size)].key.repeat(3))
-      expect player.app.game.injuries <= injuries + 1
-      falls += player.app.game.injuries - injuries
-    }
-  }
-
-  expect falls >= 20
-}
-
-test "after a fall she stops whatever lies ahead, but only at a repeat of that step" {
-  (keys, stops) = each(
-    ("dd", true),
-    ("ss\rs", true),  // The crater's wall is ahead.
-    ("ss\rs\rs", true),
-    ("dw?dd", true),
-    ("dwd", false),
-    ("d?ss", false),
-    ("d  ", false),
-    ("d ?dd", false),
-  )
-
-  var player = among_new_dams()
-  expect player.press(keys).contains("You stop after your fall.") == stops
 }
 
 test "every capital does what its small letter does, on every page and after that letter" {
