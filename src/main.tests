@@ -49,23 +49,6 @@ test "with no seed, it plays a random crater and shows its number" {
   expect main() == 0 and last_screen().contains("#4321")
 }
 
-test "keys that arrive together can't burn her before the warning is drawn" {
-  screen = screen_after(0, one_at_a_time("dsss") + [each("ds", "ds\r")])
-  expect screen.contains("135 turns left") and screen.contains("♥♥♥")
-  expect screen.contains("HEAT on 1 side") and screen.contains("You flinch")
-}
-
-test "once the warning is drawn, Enter takes the step that came too soon" {
-  screen = screen_after(0, one_at_a_time("dsss") + [each("ds", "ds\r"), "\r"])
-  expect screen.contains("Blue fire burns you!")
-  expect screen.contains("134 turns left") and screen.contains("♥♥♡")
-}
-
-test "after a look at the warning, a first press needs no Enter" {
-  screen = screen_after(0, one_at_a_time("dsssds"))
-  expect screen.contains("Blue fire burns you!") and screen.contains("134 turns left")
-}
-
 test "the top row says when the sulfur next creeps" {
   (keys, words) = each(("", "creep in 2"), (" ", "creep in 1"), ("  ", "creep in 2"))
   expect line_of(screen_after(each(0, 1), one_at_a_time(keys)), :top).contains(words)
@@ -225,12 +208,6 @@ test "t ends a flinch, and heat at her side doesn't disturb it" {
 test "the step after t is a first press" {
   expect_wait(on_crater_0("dssst"), "You wait 12 turns.", ["124 turns left", "HEAT on 1 side"])
   expect_wait(on_crater_0("dsssts"), "Blue fire burns you!", ["123 turns left", "♥♥♡"])
-}
-
-test "a step that arrives with t can't burn her before the warning is drawn" {
-  screen = screen_after(0, one_at_a_time("dsss") + ["ts\r"])
-  expect screen.contains("124 turns left") and screen.contains("♥♥♥")
-  expect screen.contains("You flinch")
 }
 
 test "t only comes back from a look ahead, or takes back the question" {

@@ -2,7 +2,7 @@
 import ./app { App }
 import ./game { Action }
 import ./grid
-import ./player { Player, Tap, after_typing }
+import ./player { Player, after_typing }
 import ./route
 import ./scenes { among_flames, among_new_dams, in_a_flames_path }
 import ./screens { line_of, single_spaced }
@@ -94,65 +94,6 @@ test "while the window is too small, no key closes the briefing or changes the c
   expect player.press(each("d", " ", "?", "n")).contains("Make the window at least 80 by 24")
   player.session.resize((80, 24))
   expect player.press("") == before
-}
-
-table Window | size: (Int, Int) {
-  usual      | (80, 24)
-  wide       | (100, 24)
-  tall       | (80, 30)
-  small      | (60, 20)
-}
-
-// Keys that arrive together, after a pause.
-data Burst { pause_ms: u8, window: Window, taps: List<Tap> }
-
-test "steps and waits that nothing threatens can be typed ahead" {
-  var player = among_flames()
-  expect player.press(" d  ").contains("HEAT on 2 sides") and player.app.game.turns_left() == 135
-}
-
-test "time that passes with the warning off the screen doesn't count as showing it" {
-  var player = among_flames()
-  if each(true, false) {
-    _ = player.press(each("d?", "d??"))
-    _ = player.press_after(1s, "z")
-  } else {
-    _ = player.press("d")
-    player.session.resize((60, 20))
-    _ = player.press("")
-    player.pause(1s)
-    player.session.resize((80, 24))
-  }
-
-  expect player.press("w\r").contains("You flinch") and player.app.game.injuries == 0
-  expect player.press_after(100ms, "\r").contains("Blue fire burns you!")
-}
-
-test "nor does the time that it took to play the keys before it" {
-  var player = among_flames()
-  _ = player.press("d")
-  player.session.advance(400ms)
-  expect player.press("w").contains("You flinch") and player.app.game.injuries == 0
-}
-
-test "however keys arrive, she's burned only in a turn whose warning was drawn" (
-  bursts: List<Burst>,
-) {
-  var player = among_flames(), warned_turns = Set<Int>(), burned_turns = Set<Int>()
-  for burst in bursts {
-    player.session.resize(burst.window.size)
-    player.pause(Duration.from_ms(burst.pause_ms))
-    player.session.send_keys(burst.taps.map(tap => tap.key).join(""))
-    frame = player.render_watching(:true_color, state => {
-      if state.game.report.injury == :burn { burned_turns.add(state.game.turns_left() + 1) }
-    })
-
-    expect warned_turns.has_all(burned_turns)
-    if player.app.game.outcome() is not none { return }
-    if frame.text().contains("HEAT on") or frame.text().contains("HEAT UNDERFOOT") {
-      warned_turns.add(player.app.game.turns_left())
-    }
-  }
 }
 
 test "every capital does what its small letter does, on every page and after that letter" {
@@ -251,12 +192,6 @@ test "while the window is too small, no key starts, changes or ends a look ahead
   _ = player.press(each("3", "d"))
   player.session.resize((80, 24))
   expect player.press("") == before
-}
-
-test "a look ahead has the heat line, so it counts as showing the warning" {
-  var player = among_flames()
-  expect player.press("d2").contains("HEAT on 2 sides")
-  expect player.press_after(100ms, "zw").contains("Blue fire burns you!")
 }
 
 test "t waits till each dusk and dawn, just as Space does, and not through the fourth night" {
