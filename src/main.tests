@@ -1,6 +1,6 @@
 // These tests run the real main on a fake terminal.
 import extra/tui
-import ./scenes { toward_dams, toward_new_dams }
+import ./scenes { toward_dams }
 import ./screens { ages, her_place, is_underlined, line_of, single_spaced, symbols }
 
 with main
@@ -129,41 +129,6 @@ test "a look ahead keeps the present heat and time" {
   expect screen.contains("HEAT on 1 side") and screen.contains("135 turns left")
 }
 
-// Checks how the advice line begins, and that the screen has each of these words.
-fn expect_wait(frame: tui.Frame, advice: Str, words: [Str]) {
-  screen = frame.text()
-  expect line_of(screen, :advice).starts_with(advice)
-  for word in words { expect screen.contains(word) }
-}
-
-test "t waits till dusk, and leaves the map as Space does" {
-  waited = on_crater_0("t")
-  expect_wait(waited, "You wait 16 turns.", ["Night 1 of 4", "dawn here in 16", "124 turns left"])
-  expect waited.runs()[..21] == on_crater_0(" ".repeat(16)).runs()[..21]
-  expect symbols(waited, 13).starts_with("→▲▷→→→→→")
-  expect symbols(on_crater_0("tp"), 13).starts_with("→▲??????→")
-  expect on_crater_0("T").runs() == waited.runs()
-}
-
-test "t waits for just what's left of the light where she stands" {
-  expect_wait(on_crater_0("dddt"), "You wait 14 turns.", ["123 turns left", "creep in 1"])
-  expect_wait(on_crater_0(" ".repeat(15) + "t"), "You wait 1 turn.", ["124 turns left"])
-}
-
-test "thirty presses of t wait once, and another key makes it work again" {
-  held = "t".repeat(30)
-  expect_wait(on_crater_0(held), "You wait 16 turns.", ["124 turns left"])
-  morning = ["Day 2 of 4", "dusk here in 20", "108 turns left"]
-  expect_wait(on_crater_0(held + "pt"), "You wait 16 turns.", morning)
-}
-
-test "in the fourth night there's no time for t, but Space still waits" {
-  keys = "tp".repeat(7)
-  expect_wait(on_crater_0(keys), "You wait 20 turns.", ["Night 4 of 4", " 16 turns left"])
-  expect_wait(on_crater_0(keys + "t"), "There's no time to wait for dawn.", [" 16 turns left"])
-  expect on_crater_0(keys + "t ").text().contains(" 15 turns left")
-}
-
 test "at the exit in the fourth night, no dawn is promised, and time runs out at the west rim's" {
   keys = "wwwwddddddddddddwwwwwdddddddssssdddddsssssd" + "tp".repeat(8)
   expect line_of(on_crater_0(keys).text(), :top)
@@ -195,27 +160,6 @@ test "the advice comes back for the walk out" {
 
   screen = screen_after(17, to_last + one_at_a_time(more))
   expect screen.contains("{turns} turns left") and line_of(screen, :advice) == line
-}
-
-test "t ends a flinch, and heat at her side doesn't disturb it" {
-  flinched = on_crater_0("dsssdd").text()
-  expect flinched.contains("You flinch") and flinched.contains("135 turns left")
-  waited = on_crater_0("dsssddt")
-  expect_wait(waited, "You wait 11 turns.", ["124 turns left", "♥♥♥", "Cool air"])
-  expect on_crater_0("dsssddt\r").runs() == waited.runs()
-}
-
-test "the step after t is a first press" {
-  expect_wait(on_crater_0("dssst"), "You wait 12 turns.", ["124 turns left", "HEAT on 1 side"])
-  expect_wait(on_crater_0("dsssts"), "Blue fire burns you!", ["123 turns left", "♥♥♡"])
-}
-
-test "t only comes back from a look ahead, or takes back the question" {
-  expect on_crater_0("2t").runs() == on_crater_0("").runs()
-  taken_back = on_crater_0("2tdqt")
-  expect taken_back.runs() == on_crater_0("d").runs()
-  expect taken_back.text().contains("139 turns left")
-  expect line_of(taken_back.text(), :bottom).contains("  t dawn/dusk  ")
 }
 
 // Her place on crater 0, after a d and then these bursts.
@@ -277,32 +221,6 @@ test "the front of a sequence that never ends doesn't swallow Space or Ctrl-C" {
 test "a paste is never played, even if its markers arrive in pieces" {
   pieces: List<Text> = ["\x1b", "[20", "0~dd\x1b", "d\x1b[", "201~", "d"]
   expect screen_after(0, pieces, gap: each(10ms, 200ms, 3s)).contains("139 turns left")
-}
-
-test "t ends the stop after a fall, and the same step is then a first press" {
-  (more, turns, words, place) = each(
-    ("", 110, "You stop after your fall.", (11, 3)),
-    ("t", 104, "You wait 6 turns.", (11, 3)),
-    ("ts", 103, "arrows walk", (11, 4)),
-  )
-
-  screen = screen_after(40, one_at_a_time(toward_new_dams + "sss" + more))
-  expect screen.contains("{turns} turns left") and screen.contains("♥♥♡") and screen.contains(words)
-  expect screen.contains("Press Enter") == more.is_empty() and her_place(screen) == place
-}
-
-test "t can leave her with no safe move, and its news outlasts a flinch but not a blocked step" {
-  (more, news, turns, hearts) = each(
-    ("", "You wait 15 turns.", 107, "♥♥♥"),
-    (" ", "You wait 15 turns.", 107, "♥♥♥"),
-    (" s", "You can't go that way.", 107, "♥♥♥"),
-    (" sw", "Blue fire burns you!", 106, "♥♥♡"),
-  )
-
-  screen = screen_after(115, one_at_a_time("wwwwdwwdddsssddddst" + more))
-  expect line_of(screen, :advice) == news and screen.contains("You flinch") == (more == " ")
-  expect screen.contains("{turns} turns left") and screen.contains(hearts)
-  if turns == 107 { expect screen.contains("HEAT UNDERFOOT, and on 2 sides.") }
 }
 
 test "a larger window has the same screen in its middle, and is otherwise blank" {

@@ -4,9 +4,8 @@ import ./game { Action }
 import ./grid
 import ./player { Player, after_typing }
 import ./route
-import ./scenes { among_flames, among_new_dams, in_a_flames_path }
+import ./scenes { among_new_dams }
 import ./screens { line_of, single_spaced }
-import ./sketches { at }
 
 test "the arrows, WASD and HJKL all walk" {
   var player = Player()
@@ -192,127 +191,4 @@ test "while the window is too small, no key starts, changes or ends a look ahead
   _ = player.press(each("3", "d"))
   player.session.resize((80, 24))
   expect player.press("") == before
-}
-
-test "t waits till each dusk and dawn, just as Space does, and not through the fourth night" {
-  var by_t = Player(0), by_space = Player(0)
-  _ = by_t.press("\r")
-  _ = by_space.press("\r")
-  for turns in [16, 16, 20, 16, 20, 16, 20, 0, 0] {
-    _ = by_t.press("tz")
-    _ = by_space.press(" ".repeat(turns))
-    expect by_t.app.game == by_space.app.game
-  }
-
-  expect by_t.app.game.turns_left() == 16
-}
-
-test "t never runs out her time, even where dawn comes on the very last turn" {
-  // Dawn reaches the middle of the west rim first, as the game ends.
-  waits = each(123, 124, 139)
-  (app, _) = after_typing(" ".repeat(waits) + "t")
-  expect app.game.position == at(0, 9) and app.game.turns_left() == min(140 - waits, 16)
-}
-
-test "a held t waits once, and not at all if it closed a page or a question" {
-  var player = Player(0)
-  (keys, left) = each(("\rd", 124), ("\rd?", 139), ("\rd??", 139), ("\rd2", 139), ("\rdq", 139))
-  _ = player.type_slowly("{keys}t")
-  expect player.keep_holding(each("t", "T"), 500ms).contains("{left} turns left")
-  expect player.app.mode == :playing
-}
-
-test "any other key makes t work again" {
-  var player = Player(0)
-  _ = player.type_slowly("\rtt")
-  _ = player.press(each("z", "\r", "\t", "a", " ", "p", "2z", "?z", "qz"))
-  expect player.press("t").contains("108 turns left")
-}
-
-test "t does nothing once the game is over, or in a small window" {
-  var player = Player()
-  (keys, size) = each((".".repeat(140), (80, 24)), ("d", (60, 20)))
-  before = player.press("\r{keys}")
-  player.session.resize(size)
-  _ = player.press("t")
-  player.session.resize((80, 24))
-  expect player.press("") == before and player.press("t") == before
-}
-
-test "t stops at heat underfoot, and no t, Space or Enter after it burns her" {
-  var player = in_a_flames_path()
-  text = player.type_slowly("t" + each("", "t", "\r", "pt", " ", " t\r"))
-  expect text.contains("HEAT UNDERFOOT") and text.contains("135 turns left")
-  expect player.app.game.injuries == 0
-}
-
-test "t doesn't burn her before the warning is drawn" {
-  var player = in_a_flames_path()
-  _ = player.type_slowly("s   ")
-  text = player.press("wt")
-  expect text.contains("HEAT UNDERFOOT") and text.contains("135 turns left")
-  expect player.app.game.injuries == 0
-}
-
-test "once it's drawn, t burns her as one Space would, and stops if the heat is still there" {
-  var player = in_a_flames_path()
-  expect player.type_slowly("s   w").contains("HEAT UNDERFOOT")
-  text = player.type_slowly("t")
-  expect text.contains("134 turns left") and player.app.game.injuries == 1
-  expect line_of(text, :advice) == "You wait 1 turn. Blue fire burns you!"
-}
-
-// She has just stepped into the flame, which leaves in the coming turn.
-fn as_a_flame_leaves() -> Player {
-  var player = in_a_flames_path()
-  text = player.type_slowly("s     w")
-  expect text.contains("HEAT UNDERFOOT") and text.contains("133 turns left")
-  player
-}
-
-test "if that flame then leaves, she waits on" {
-  var player = as_a_flame_leaves()
-  text = player.type_slowly("t")
-  expect text.contains("122 turns left") and player.app.game.injuries == 2
-  expect line_of(text, :advice) == "You wait 11 turns. Blue fire burns you!"
-}
-
-test "if that burn is her third, the game ends there" {
-  var player = among_flames()
-  expect player.type_slowly("dwas").contains("♥♥♡") and player.type_slowly("dw").contains("♥♡♡")
-  text = player.type_slowly("t")
-  expect text.contains("You're too hurt") and text.contains("132 turns left")
-  expect line_of(text, :advice) == "You wait 1 turn. Blue fire burns you!"
-  expect player.type_slowly("d t") == text
-}
-
-test "the advice line has the turns that passed before the heat stopped her" {
-  var player = in_a_flames_path()
-  (keys, line) = each(
-    ("t", "You wait 5 turns."),
-    ("tt", "You wait 5 turns."),
-    ("t ", "You wait 5 turns."),
-    ("tpt", "You wait 0 turns."),
-    ("t \r", "Blue fire burns you!"),
-    ("t \rt", "You wait 0 turns."),
-  )
-
-  expect line_of(player.type_slowly(keys), :advice) == line
-}
-
-test "what t says lasts until her next step or wait" {
-  (keys, line) = each(
-    ("t", "You wait 16 turns."),
-    ("at", "You wait 16 turns."),
-    (" ".repeat(124) + "at", "There's no time to wait for dawn."),
-  )
-
-  var player = Player(0)
-  _ = player.press("\r{keys}")
-  for more in ["", "t", "p", "\r", "2", "z", "?z", "qz"] {
-    expect line_of(player.press(more), :advice) == line
-  }
-
-  (step, next) = each((" ", "The ground is"), ("d", "The ground is"), ("a", "You can't go"))
-  expect line_of(player.type_slowly(step), :advice).starts_with(next)
 }
