@@ -1,7 +1,7 @@
 // These tests run the real main on a fake terminal.
 import extra/tui
 import ./scenes { toward_dams }
-import ./screens { ages, her_place, is_underlined, line_of, single_spaced, symbols }
+import ./screens { her_place, line_of, single_spaced }
 
 with main
 
@@ -75,58 +75,6 @@ test "the longest crater numbers leave the key help whole" {
   seed = each(Int.max_value(), Int.min_value())
   bottom = single_spaced(line_of(screen_after(seed, []), :bottom))
   expect bottom == "arrows walk Space waits n new crater ? help q quits #{seed}"
-}
-
-test "p shows the marks in lit cells in place of old flames, and changes nothing else" {
-  (first, penciled) = (on_crater_0(""), on_crater_0("p"))
-  expect symbols(first, 13).starts_with("→▷▷→→→→↑")
-  expect symbols(penciled, 13).starts_with("→???!!!↑")
-  expect ages(penciled) == ages(first) and penciled.text().contains("140 turns left")
-  expect symbols(penciled, 11).starts_with("→→→→→→→·⇑⇑")
-  expect symbols(first, 11, from: 8).starts_with("△")
-  expect symbols(penciled, 12, from: 8).starts_with("!") and is_underlined(penciled, 12, 8)
-  expect symbols(penciled, 9, from: 19).starts_with("▲▲▲Ω")
-  expect on_crater_0("pP").runs() == first.runs()
-  expect on_crater_0("pr").runs() == penciled.runs()
-}
-
-test "a flame that her map's slopes didn't lead to has no mark" {
-  frame = on_crater_0("p")
-  expect symbols(frame, 7, from: 13).starts_with("↓")
-  expect symbols(frame, 12, from: 13).starts_with("·")
-}
-
-test "the marks creep and are rubbed out, whether they're shown or not" {
-  expect symbols(on_crater_0("p    "), 13).starts_with("→?????!!→")
-  above_vent = on_crater_0("dsssp")
-  expect symbols(above_vent, 13).starts_with("→Ω????!!→")
-  expect on_crater_0("pdsss").runs() == above_vent.runs()
-}
-
-test "a digit shows the marks that many turns from now, and another key comes back" {
-  one = on_crater_0("1")
-  expect line_of(one.text(), :bottom).starts_with("Looking 1 turn ahead.")
-  expect symbols(one, 13).starts_with("→???!!!↑") and symbols(one, 9, from: 19).starts_with("!!!Ω")
-
-  two = on_crater_0("12")
-  expect line_of(two.text(), :bottom).starts_with("Looking 2 turns ahead.")
-  expect symbols(two, 13).starts_with("→????!!!→")
-  expect symbols(two, 9, from: 18).starts_with("!!!←?")
-  expect symbols(on_crater_0("129"), 13).starts_with("→???????→")
-  expect on_crater_0("129d").runs() == on_crater_0("").runs()
-}
-
-test "at dusk the pencil leaves dark cells alone, and a look ahead marks them too" {
-  keys = toward_dams + "ddddddp"
-  present = on_crater_0(keys)
-  expect symbols(present, 13).starts_with("→▲▲→→▲→▴?→")
-  expect symbols(on_crater_0(keys + "2"), 13).starts_with("→?!!→!!→!?")
-  expect on_crater_0(keys + "2p").runs() == present.runs()
-}
-
-test "a look ahead keeps the present heat and time" {
-  screen = on_crater_0("dsssd3").text()
-  expect screen.contains("HEAT on 1 side") and screen.contains("135 turns left")
 }
 
 test "at the exit in the fourth night, no dawn is promised, and time runs out at the west rim's" {

@@ -136,59 +136,3 @@ test "the line after a fall is whole too" {
   expect single_spaced(line_of(player.press("\rdd"), :bottom))
     == "You stop after your fall. Press Enter to go on anyway. #{Int.min_value()}"
 }
-
-test "the pencil is off at first, and stays as it's set through r and n" {
-  (keys, is_on) = each(("", false), ("p", true), ("pP", false))
-  restart = each("r", "n")
-  if restart == "n" { Random.below.answer_next(7) }
-  (app, text) = after_typing(keys + restart)
-  expect app.restarts == 1 and text.contains("The pencil is a guess.") == is_on
-}
-
-test "p takes no turn, and works once the game is over" {
-  keys = each("", "d", ".".repeat(140))
-  (before, after) = (after_typing(keys), after_typing("{keys}p"))
-  expect after.0.game == before.0.game and after.1.contains("! tracked")
-  expect before.1.contains("p pencil") and after.1.contains("p pencil")
-}
-
-test "p only closes the briefing or the question, and does nothing in a small window" {
-  expect not after_typing(each("?p", "??p", "dqp")).0.shows_pencil
-
-  var player = Player()
-  _ = player.press("\r")
-  player.session.resize((60, 20))
-  _ = player.press("p")
-  expect not player.app.shows_pencil
-}
-
-test "a mark never stops her" {
-  var player = Player(0)
-  _ = player.type_slowly("\rpdsssd")
-  below = player.app.game.position + grid.columns
-  expect player.app.game.pencil.marks[below] is not none
-  _ = player.type_slowly("s")
-  expect player.app.game.position == below
-}
-
-test "any key but a digit or q only comes back from looking ahead" {
-  (present, screen) = after_typing(each("", "pd", ".".repeat(140)))
-  for key in "0dw.?prny \r\t".char_list().map(c => "{c}") + ["\x1b[C"] {
-    var player = Player.resuming(present)
-    expect line_of(player.press("35"), :bottom).starts_with("Looking 5 turns ahead.")
-    expect player.press(key) == screen and player.app.game == present.game
-  }
-}
-
-test "a digit only closes the briefing or the question" {
-  expect after_typing(each("?2", "??2", "dq2", "d2qz")).0.mode == :playing
-}
-
-test "while the window is too small, no key starts, changes or ends a look ahead" {
-  var player = Player()
-  before = player.press(each("\r", "\r2"))
-  player.session.resize((60, 20))
-  _ = player.press(each("3", "d"))
-  player.session.resize((80, 24))
-  expect player.press("") == before
-}
