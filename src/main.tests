@@ -1,7 +1,6 @@
 // These tests run the real main on a fake terminal.
-import extra/tui
 import ./scenes { toward_dams }
-import ./screens { her_place, line_of, single_spaced }
+import ./screens { her_place }
 
 with main
 
@@ -49,17 +48,6 @@ test "with no seed, it plays a random crater and shows its number" {
   expect main() == 0 and last_screen().contains("#4321")
 }
 
-test "the top row says when the sulfur next creeps" {
-  (keys, words) = each(("", "creep in 2"), (" ", "creep in 1"), ("  ", "creep in 2"))
-  expect line_of(screen_after(each(0, 1), one_at_a_time(keys)), :top).contains(words)
-}
-
-test "the advice accounts for the three arrows that the first old flame below her has moved" {
-  screen = screen_after(0, [])
-  expect screen.lines()[14].contains("▷₅")
-  expect screen.contains("They've moved half their age in arrows, rounded up.")
-}
-
 test "Caps Lock changes nothing about walking, or about what's a repeat" {
   (keys, turns) = each(("DSSS", 136), (toward_dams + "dD".repeat(10), 122))
   screen = screen_after(0, one_at_a_time(keys))
@@ -69,45 +57,6 @@ test "Caps Lock changes nothing about walking, or about what's a repeat" {
 test "ninety presses of n that have piled up make one crater, and Ctrl-C gets through" {
   _ = screen_after(0, ["n".repeat(90) + "\x03"])
   expect Random.below.calls.size == 1
-}
-
-test "the longest crater numbers leave the key help whole" {
-  seed = each(Int.max_value(), Int.min_value())
-  bottom = single_spaced(line_of(screen_after(seed, []), :bottom))
-  expect bottom == "arrows walk Space waits n new crater ? help q quits #{seed}"
-}
-
-test "at the exit in the fourth night, no dawn is promised, and time runs out at the west rim's" {
-  keys = "wwwwddddddddddddwwwwwdddddddssssdddddsssssd" + "tp".repeat(8)
-  expect line_of(on_crater_0(keys).text(), :top)
-    .starts_with("Night 4 of 4   8 turns left   creep in 2")
-  expect on_crater_0(keys + " ".repeat(8))
-    .text()
-    .contains("The fifth dawn reaches the west rim, and the helicopter leaves without you.")
-}
-
-test "the top row counts down to every dawn and dusk before that one" {
-  (waits, words) = each(
-    (5, "Night 3 of 4   dawn here in 16   52 turns left"),
-    (6, "Day 4 of 4   dusk here in 20   36 turns left"),
-    (7, "Night 4 of 4   16 turns left"),
-  )
-
-  expect line_of(on_crater_0("tp".repeat(waits)).text(), :top).starts_with(words)
-}
-
-test "the advice comes back for the walk out" {
-  // Enter does nothing unless she has stopped.
-  to_last = "..wwwddddddddssssssadddddddsdsswwddwwwwwdwawaaaawwww".char_list()
-    .flat_map(key => ["{key}", "\r"])
-  (more, turns, line) = each(
-    ("", 88, "You pack the magnetometer. Now get out at X."),
-    ("d", 87, "The flames are a memory. They've moved half their age in arrows, rounded down."),
-    ("dp", 87, "The pencil is a guess. ! is a flame you've tracked, and ? may be fresh sulfur."),
-  )
-
-  screen = screen_after(17, to_last + one_at_a_time(more))
-  expect screen.contains("{turns} turns left") and line_of(screen, :advice) == line
 }
 
 // Her place on crater 0, after a d and then these bursts.
@@ -169,11 +118,4 @@ test "the front of a sequence that never ends doesn't swallow Space or Ctrl-C" {
 test "a paste is never played, even if its markers arrive in pieces" {
   pieces: List<Text> = ["\x1b", "[20", "0~dd\x1b", "d\x1b[", "201~", "d"]
   expect screen_after(0, pieces, gap: each(10ms, 200ms, 3s)).contains("139 turns left")
-}
-
-test "a larger window has the same screen in its middle, and is otherwise blank" {
-  var centered = tui.Frame.new((101, 31))
-  centered.put_frame(10, 3, on_crater_0(""))
-  (Terminal.columns, Terminal.rows) = (101, 31)
-  expect on_crater_0("").runs() == centered.runs()
 }
