@@ -35,7 +35,7 @@ You are `@`. Walk onto each of the instruments, `S`, `T`, `G`, `M` and `C`, and 
 Caps Lock makes no difference. Ctrl-C quits without asking, and Ctrl-Z suspends the game.
 
 ### Stops
-The game keeps a held key from hurting you. You stop short if you repeat a key where that might burn you, or trip you on a dam that's on your map, or if you repeat the step on which you've just fallen. Enter then takes the step anyway. Where the heat threatens, you also flinch at any key, even Enter, that comes before the turn's warning has been drawn.
+A terminal can't say whether a key is held, so the game is careful of any repeat. You stop short if you repeat a key where that might burn you, or trip you on a dam that's on your map, or if you repeat the step on which you've just fallen. Enter then takes the step anyway. Where the heat threatens, you also flinch at any key, even Enter, that comes before the turn's warning has been drawn.
 
 To know when that is, the game asks the terminal to confirm that it got each turn's screen, as xterm and most others will. The warning counts as drawn a twentieth of a second after the answer, however slow the terminal or the connection.
 
