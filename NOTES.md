@@ -30,6 +30,7 @@ These are the ones that neither SPEC.md nor README.md gives.
 - **The briefing** gives both roundings. ? turns from its first page to the pencil's, and any other key but q only closes it, as ? does on the second.
 
 ### The keys
+- **Plain keys** are the only ones that count. A key with Ctrl or Alt, or an arrow with Shift, does nothing in the game, and doesn't even end a stop.
 - **Repeats.** A step or a wait is a repeat if the last key that stood for one stood for the same, even as a capital. That counts a press that only closed the briefing or a question, came back from looking ahead or came while the window was too small. t counts as Space if it's played, even if no turn passes.
 - **Stops.** The bottom line gives the first reason that applies: "You flinch from the heat.", "You stop short of a dam.", even for one under a flame or a letter, or "You stop after your fall.", whatever lies ahead. She has just fallen until another turn passes, so a blocked step doesn't end that. A mark never stops her. Any plain key ends a stop, but an Enter that comes before the warning has been shown leaves her flinching. So if that Enter is held, it takes the one step once the warning is up.
 - **t** never starts a stop. Its news is "You wait 16 turns.", with the number that passed and any burn, or else "There's no time to wait for dawn." That replaces any older news, and lasts until her next step or wait, even a blocked step, but not one that she stops at. t does nothing once the game is over. A t that wasn't played, since it only closed something or the window was too small, still makes the next one do nothing.
